@@ -1,0 +1,52 @@
+// Finds the frequencies at which a weighted stalk rings.
+//
+// The stalk is a chain of weights joined by equal springs, fixed at the root and free at the tip.
+// A list of weights runs from the tip to the root. The work is done in whole numbers, so that
+// rounding can't make a heavier stalk ring even a hair higher than a lighter one.
+
+// The fixed-point 1. A mode's *rate* is its angular frequency squared, in these units, when each
+// spring's stiffness is 1.
+pub const one = 1 << 48
+
+// No chain of weights of 1 or more has a rate above 4.
+const rate_limit = 4 * one
+
+pub type Weight = Int where it >= 1
+pub type Rate = Int where 0 <= it <= rate_limit
+
+// The stalk is shaken at a trial rate, and its shape is followed from the tip toward the root.
+// `crossings` counts the times that it has changed sides, and `ratio` is the last joint's swing
+// divided by the next one's.
+data Trial { crossings: Size, ratio: i128 } where -i128(one) * one <= ratio <= i128(one) * one
+
+const at_tip = Trial { crossings: 0, ratio: one }
+
+fn Trial.past(self, weight: Weight, rate: Rate) -> Trial {
+  swing = 2 * i128(one) - i128(rate) * weight - @ratio
+  if swing > 0 {
+    return Trial { crossings: @crossings, ratio: i128(one) * one / swing }
+  }
+
+  // A joint that's exactly still counts as having just crossed.
+  Trial { crossings: @crossings + 1, ratio: -(i128(one) * one / max(-swing, 1)) }
+}
+
+// The shape changes sides once for each mode at or below the trial rate (Sturm's theorem).
+fn modes_up_to(weights: [Weight], rate: Rate) -> Size {
+  var trial = at_tip
+  for weight in weights { trial = trial.past(weight, rate) }
+  trial.crossings
+}
+
+// Returns the rate of a mode, where mode 0 is the lowest.
+pub fn rate_of(weights: [Weight], mode: Size) -> Rate {
+  require mode < weights.size
+
+  var low: Rate = 0, high: Rate = rate_limit
+  while high - low > 1 {
+    middle = (low + high) / 2
+    if modes_up_to(weights, middle) > mode { high = middle } else { low = middle }
+  }
+
+  high
+}
