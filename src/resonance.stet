@@ -3,6 +3,7 @@
 // The stalk is a chain of weights joined by equal springs, fixed at the root and free at the tip.
 // A list of weights runs from the tip to the root. The work is done in whole numbers, so that
 // rounding can't make a heavier stalk ring even a hair higher than a lighter one.
+part resonance_proof
 
 // The fixed-point 1. A mode's *rate* is its angular frequency squared, in these units, when each
 // spring's stiffness is 1.
@@ -33,8 +34,16 @@ fn Trial.past(self, weight: Weight, rate: Rate) -> Trial {
 
 // The shape changes sides once for each mode at or below the trial rate (Sturm's theorem).
 fn modes_up_to(weights: [Weight], rate: Rate) -> Size {
+  claim result == shape_of(weights, rate).crossings
+
   var trial = at_tip
-  for weight in weights { trial = trial.past(weight, rate) }
+  for at, weight in weights {
+    invariant trial.crossings == shape_of(weights[..at], rate).crossings
+    invariant trial.ratio == shape_of(weights[..at], rate).ratio
+
+    trial = trial.past(weight, rate)
+  }
+
   trial.crossings
 }
 
@@ -42,8 +51,13 @@ fn modes_up_to(weights: [Weight], rate: Rate) -> Size {
 pub fn rate_of(weights: [Weight], mode: Size) -> Rate {
   require mode < weights.size
 
+  claim result == bisected(weights, mode, 0, rate_limit)
+
   var low: Rate = 0, high: Rate = rate_limit
   while high - low > 1 {
+    invariant low < high
+    invariant bisected(weights, mode, low, high) == bisected(weights, mode, 0, rate_limit)
+
     middle = (low + high) / 2
     if modes_up_to(weights, middle) > mode { high = middle } else { low = middle }
   }
