@@ -64,3 +64,40 @@ pub fn rate_of(weights: [Weight], mode: Size) -> Rate {
 
   high
 }
+
+// Returns how far each joint swings in the mode that has this rate, at an arbitrary scale.
+//
+// Following the shape from one end blows up wherever the mode dies away, as it does behind a heavy
+// weight. So it's followed from both ends, toward the joint at which the two agree best.
+pub fn swings_of(weights: [Weight], rate: Rate) -> List<F64> {
+  require weights.size > 0
+
+  size = weights.size
+  restoring = List.filled_by(size, at => {
+    springs = if at == 0 { 1.0 } else { 2.0 }
+    springs - F64(rate) / F64(one) * F64(weights[at])
+  })
+
+  // Each holds a joint's swing divided by that of the next one on the way.
+  from_tip = ratios_along(restoring)
+  from_root = ratios_along(restoring.reversed()).reversed()
+  mismatches =
+    List.filled_by(size, at => (1.0 / from_tip[at] + 1.0 / from_root[at] - restoring[at]).abs())
+  meeting = mismatches.find_min_by(mismatch => mismatch) else panic("a chain has a joint")
+
+  var swings = List.filled(size, 1.0)
+  for at in reverse 0..meeting { swings[at] = swings[at + 1] * from_tip[at] }
+  for at in meeting + 1..size { swings[at] = swings[at - 1] * from_root[at] }
+  swings
+}
+
+fn ratios_along(restoring: [F64]) -> List<F64> {
+  var ratios = List<F64>(), ratio = 0.0
+  for force in restoring {
+    // A joint that's exactly still is nudged, by much less than the rate's own rounding.
+    ratio = if force == ratio { 1e30 } else { 1.0 / (force - ratio) }
+    ratios.push(ratio)
+  }
+
+  ratios
+}
