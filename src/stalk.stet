@@ -1,0 +1,115 @@
+// The one simulated stalk: a hundred joints of a gram each, with the lure at the tip. Every tone
+// that the program makes is worked out here, from the loads that sit on it.
+import ./resonance { Rate, Weight }
+
+pub const joint_count = 100
+
+pub type Grams = Int where 1 <= it <= 500
+pub type Softness = Int where 0 <= it <= 100      // From shell to jelly.
+pub type Seat = Int where 1 <= it <= joint_count  // From the root to the tip.
+
+// All that the stalk knows of a guest.
+pub data Load { grams: Grams, softness: Softness, seat: Seat }
+
+// The stalk swings in two planes at once. A guest is carried whole when it nods, but rolls a little
+// when it sways. So the planes agree on a bare stalk, and beat against each other on a loaded one.
+pub table Plane | quarters_carried: Int | loudness: F64 {
+  nod           | 4                     | 0.6
+  sway          | 3                     | 0.4
+}
+
+pub data Partial {
+  pitch: F64,  // As a multiple of the bare stalk's lowest frequency.
+  level: F64,  // At the moment of release. Its sign is its phase.
+  decay: F64,  // The level is multiplied by e^-decay each second.
+}
+
+// The modes that are sounded in each plane. The rest are too faint to hear.
+pub const mode_count = 32
+
+// Weights are in quarter grams. The lure stretches the overtones a little, which makes them glassy.
+const joint_weight = 4
+const lure_weight = 12
+
+// She pulls the stalk aside at this seat, and lets go.
+const plucked_seat = 76
+
+// Returns the stalk's partials, the lowest first.
+pub fn partials(loads: [Load]) -> List<Partial> {
+  var found = List<Partial>()
+  for plane in Plane.all {
+    for partial in partials_in(plane, loads, mode_count) {
+      level = partial.level * plane.loudness * skull_gain(partial.pitch)
+      found.push(Partial { ..partial, level })
+    }
+  }
+
+  found.sorted_by(partial => partial.pitch)
+}
+
+// Her skull is the sounding board. It favors the middle of the range, as a small one does.
+fn skull_gain(pitch: F64) -> F64 { pitch.hypot(1.0).sqrt() / (1.0 + (pitch / 24.0).powi(2)) }
+
+// Each level is the mode's pull on her skull, as a share of the pull that she gave the stalk.
+fn partials_in(plane: Plane, loads: [Load], count: Size) -> List<Partial> {
+  bare_rate = resonance.rate_of(weights_in(plane, []), 0)
+  weights = weights_in(plane, loads)
+  List.filled_by(count, mode => {
+    rate = resonance.rate_of(weights, mode)
+    pitch = (F64(rate) / F64(bare_rate)).sqrt()
+    swings = unit_swings(weights, rate)
+    level = swings[index_of(plucked_seat)] * swings[index_of(1)] * F64(resonance.one) / F64(rate)
+    Partial { pitch, level, decay: decay_of(plane, loads, swings, pitch) }
+  })
+}
+
+// Lists of joints run from the tip to the root.
+fn index_of(seat: Seat) -> Size { joint_count - seat }
+
+fn weights_in(plane: Plane, loads: [Load]) -> List<Weight> {
+  var weights = List<Weight>.filled_by(joint_count, at => own_weight(at))
+  for load in loads {
+    weights[index_of(load.seat)] += load.grams * plane.quarters_carried
+  }
+
+  weights
+}
+
+fn own_weight(at: Int) -> Weight {
+  if at == 0 { joint_weight + lure_weight } else { joint_weight }
+}
+
+// Scales a mode's shape so that weight times swing squared is each joint's share of its energy.
+fn unit_swings(weights: [Weight], rate: Rate) -> List<F64> {
+  swings = resonance.swings_of(weights, rate)
+  var energy = 0.0
+  for at, swing in swings { energy += F64(weights[at]) * swing * swing }
+  swings.map(swing => swing / energy.sqrt())
+}
+
+// Each thing on the stalk soaks up a mode in proportion to its share of the mode's motion. So a
+// soft guest can't hush a mode that leaves its seat still, and a hard one is a flywheel that
+// prolongs it.
+fn decay_of(plane: Plane, loads: [Load], swings: [F64], pitch: F64) -> F64 {
+  stalk_loss = 1.2 + 0.3 * pitch
+  shell_loss = 0.2
+  jelly_loss = 90.0 + 30.0 * pitch * pitch
+
+  // These are whole numbers, so that the order of the loads can't change the rounding.
+  var carried = List.filled(joint_count, 0), jelly = List.filled(joint_count, 0)
+  for load in loads {
+    weight = load.grams * plane.quarters_carried
+    carried[index_of(load.seat)] += weight
+    jelly[index_of(load.seat)] += weight * load.softness * load.softness
+  }
+
+  var decay = 0.0
+  for at, swing in swings {
+    loss = F64(own_weight(at)) * stalk_loss
+      + F64(carried[at]) * shell_loss
+      + F64(jelly[at]) / 1e4 * jelly_loss
+    decay += loss * swing * swing
+  }
+
+  decay
+}

@@ -1,0 +1,73 @@
+fn lowest(loads: [Load]) -> Partial { partials(loads)[0] }
+fn hard(grams: Grams, seat: Seat) -> Load { Load { grams, softness: 0, seat } }
+
+test "the bare stalk rings in odd harmonics, a little stretched, and doesn't beat" {
+  bare = partials([])
+  expect bare[0].pitch == 1.0
+  for mode in 0..mode_count { expect bare[2 * mode].pitch == bare[2 * mode + 1].pitch }
+  for mode in 1..8 {
+    expect 1.0 < bare[2 * mode].pitch / F64(2 * mode + 1) < 1.005
+  }
+}
+
+test "the same weight flattens the pitch more at each seat nearer the tip" {
+  pitches = [1, 25, 50, 75, 100].map(seat => lowest([hard(20, seat)]).pitch)
+  for at in 1..pitches.size { expect pitches[at] < pitches[at - 1] }
+}
+
+test "a hard weight prolongs the ring, and a soft one cuts it short at the same pitch" {
+  shell = lowest([hard(50, 80)])
+  jelly = lowest([Load { grams: 50, softness: 100, seat: 80 }])
+  expect shell.decay < lowest([]).decay < jelly.decay
+  expect shell.pitch == jelly.pitch
+}
+
+test "the order of the loads doesn't matter" (a: Load, b: Load, c: Load, shares_seat: Bool) {
+  third = if shares_seat { Load { ..c, seat: a.seat } } else { c }
+  expect partials_in(:nod, [a, b, third], 3) == partials_in(:nod, [third, a, b], 3)
+}
+
+test "added weight raises no partial, and every partial dies away" (
+  loads: List<Load>,
+  added: Load,
+) {
+  before = partials(loads)
+  for at, partial in partials(loads + [added]) {
+    expect 0.0 < partial.pitch <= before[at].pitch
+    expect partial.level.is_finite() and partial.decay >= 0.19
+  }
+}
+
+// This knows nothing of modes. It bends a chain of weights and springs, lets go, and moves it in
+// small steps by Newton's law. It returns the pull on the root at each whole unit of time.
+fn simulated_pulls(loads: [Load], duration: Int) -> List<F64> {
+  var grams = List.filled(101, 1.0)
+  grams[100] += 3.0
+  for load in loads { grams[load.seat] += F64(load.grams) }
+
+  var swing = List.filled_by(101, seat => F64(min(seat, 76))), speed = List.filled(101, 0.0)
+  var pulls = List<F64>()
+  for step in 0..duration * 50 {
+    if step % 50 == 0 { pulls.push(swing[1]) }
+    for seat in 1..=100 { swing[seat] += 0.01 * speed[seat] }
+    for seat in 1..=100 {
+      outward = if seat == 100 { 0.0 } else { swing[seat + 1] - swing[seat] }
+      speed[seat] += 0.02 * (outward - (swing[seat] - swing[seat - 1])) / grams[seat]
+    }
+
+    for seat in 1..=100 { swing[seat] += 0.01 * speed[seat] }
+  }
+
+  pulls
+}
+
+test "the modes add up to the motion of a stalk that's simulated step by step" {
+  loads: List<Load> =
+    each([], [hard(3, 70), hard(70, 88)], [hard(500, 1), hard(120, 50), hard(9, 100)])
+  modes = partials_in(:nod, loads, joint_count)
+  bare_speed = (4.0 * F64(resonance.rate_of(weights_in(:nod, []), 0)) / F64(resonance.one)).sqrt()
+  for time, pull in simulated_pulls(loads, 600) {
+    summed = modes.sum(mode => mode.level * (mode.pitch * bare_speed * F64(time)).cos())
+    expect summed.is_near(pull, 0.005)
+  }
+}
