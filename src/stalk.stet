@@ -67,8 +67,14 @@ fn partials_in(plane: Plane, loads: [Load], count: Size) -> List<Partial> {
 fn index_of(seat: Seat) -> Size { joint_count - seat }
 
 fn weights_in(plane: Plane, loads: [Load]) -> List<Weight> {
+  claim result.size == joint_count
+  claim every at in 0..joint_count { result[at] == weight_at(plane, loads, at) }
+
   var weights = List<Weight>.filled_by(joint_count, at => own_weight(at))
-  for load in loads {
+  for done, load in loads {
+    invariant weights.size == joint_count
+    invariant every at in 0..joint_count { weights[at] == weight_at(plane, loads[..done], at) }
+
     weights[index_of(load.seat)] += load.grams * plane.quarters_carried
   }
 
@@ -112,4 +118,47 @@ fn decay_of(plane: Plane, loads: [Load], swings: [F64], pitch: F64) -> F64 {
   }
 
   decay
+}
+
+pub spec fn grams_on(loads: [Load], seat: Int) -> Int {
+  loads.sum(load => if load.seat == seat { load.grams } else { 0 })
+}
+
+spec fn weight_at(plane: Plane, loads: [Load], at: Int) -> Int {
+  own_weight(at) + plane.quarters_carried * grams_on(loads, joint_count - at)
+}
+
+// If no seat has lost weight, then no mode has risen, whatever has become of the softness.
+pub proof fn added_weight_raises_no_mode(before: [Load], after: [Load], plane: Plane, mode: Size) {
+  require mode < joint_count
+  require every seat in 1..=joint_count { grams_on(after, seat) >= grams_on(before, seat) }
+
+  claim resonance.rate_of(weights_in(plane, after), mode)
+    <= resonance.rate_of(weights_in(plane, before), mode)
+
+  if weights_in(plane, before) returns light and weights_in(plane, after) returns heavy {
+    prove every at in 0..joint_count { heavy[at] >= light[at] } by {
+      prove grams_on(after, joint_count - at) >= grams_on(before, joint_count - at)
+      prove heavy[at] == weight_at(plane, after, at)
+      prove light[at] == weight_at(plane, before, at)
+      prove weight_at(plane, after, at) >= weight_at(plane, before, at)
+    }
+
+    resonance.heavier_is_never_higher(light, heavy, mode)
+  }
+}
+
+pub proof fn an_arrival_raises_no_mode(
+  before: [Load],
+  after: [Load],
+  newcomer: Load,
+  plane: Plane,
+  mode: Size,
+) {
+  require mode < joint_count, after == before + [newcomer]
+
+  claim resonance.rate_of(weights_in(plane, after), mode)
+    <= resonance.rate_of(weights_in(plane, before), mode)
+
+  added_weight_raises_no_mode(before, after, plane, mode)
 }
