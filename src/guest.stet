@@ -1,0 +1,94 @@
+// Who comes, and why each of them can't be eaten.
+import ./stalk { Grams, Load, Seat, Softness }
+
+pub data Guest { name: Text, excuse: Text, load: Load }
+
+table Species  | grams: Grams | softness: Softness | seat: Seat | excuse: Str {
+  limpet       | 3            | 5                  | 70         | "all hat"
+  barnacle     | 2            | 0                  | 95         | "a small house with nobody worth having in it"
+  brittle_star | 6            | 12                 | 55         | "five arms and no middle to speak of"
+  sea_spider   | 4            | 8                  | 85         | "legs, joined to other legs"
+  crab         | 70           | 0                  | 88         | "armored, and pinches going down"
+  giant_isopod | 160          | 4                  | 65         | "a woodlouse that has let itself go"
+  iron_snail   | 45           | 2                  | 100        | "made partly of iron, which is cheating"
+  urchin       | 90           | 6                  | 45         | "tried one once"
+  sea_cucumber | 120          | 100                | 50         | "neither a cucumber nor food"
+  sea_pig      | 150          | 85                 | 60         | "no bacon whatsoever"
+  hagfish      | 80           | 90                 | 75         | "mostly slime, and makes more if asked"
+  sponge       | 60           | 70                 | 90         | "a cleaning product"
+}
+
+fn Species.guest(self) -> Guest {
+  load = Load { grams: @grams, softness: @softness, seat: @seat }
+  Guest { name: @name.replace("_", " "), excuse: @excuse, load }
+}
+
+// The guests who come when nobody else is asked.
+pub fn regulars() -> List<Guest> {
+  [Species.limpet.guest(), Species.crab.guest(), Species.sea_cucumber.guest()]
+}
+
+pub type GuestError =
+  | bad_name
+  | bad_seat
+  | bad_weight
+  | bad_softness
+  | bad_detail(Text)
+  | stranger(Text)
+
+pub GuestError is Shown {
+  fn text(self) -> Text {
+    match self {
+      :bad_name => "a guest needs a name that can be printed"
+      :bad_seat => "a seat is a whole number from 1 (the root) to 100 (the tip)"
+      :bad_weight => "a weight is a whole number of grams from 1 to 500"
+      :bad_softness => "a softness is a whole number from 0 (shell) to 100 (jelly)"
+      :bad_detail(detail) => "expected weight=GRAMS or softness=N, but found '{detail}'"
+      :stranger(name) => {
+        known = Species.all.map(species => species.name.replace("_", "-")).join(", ")
+        "she doesn't know '{name}'. Describe it, as in '{name}@60,weight=20,softness=10', or ask one of: {known}"
+      }
+    }
+  }
+}
+
+// Reads NAME[@SEAT][,weight=GRAMS][,softness=N]. Only a known species can leave anything out.
+pub fn parse(text: Str) -> Guest {
+  parts = text.split(',').list()
+  (written_name, written_seat) = parts[0].cut('@')
+  name = written_name.trim()
+  if name.is_empty() or name.char_list().any(c => c.is_unsafe_to_print()) {
+    fail GuestError.bad_name
+  }
+
+  species = Species.from_name(name.lower_ascii().replace(" ", "_").replace("-", "_"))
+  var seat = species?.seat, grams = species?.grams, softness = species?.softness
+  if written_seat is some(digits) { seat = parse_seat(digits) }
+  for detail in parts[1..] {
+    match detail.trim().cut('=') {
+      ("weight", some(digits)) => grams = parse_grams(digits)
+      ("softness", some(digits)) => softness = parse_softness(digits)
+      else => fail GuestError.bad_detail(detail)
+    }
+  }
+
+  (some(g), some(s), some(at)) = (grams, softness, seat) else fail GuestError.stranger(name)
+  load = Load { grams: g, softness: s, seat: at }
+  if species is some(known) { return Guest { ..known.guest(), load } }
+  Guest { name, excuse: "she doesn't eat strangers", load }
+}
+
+fn parse_seat(digits: Str) -> Seat {
+  if digits.trim().to_int() is some(n) and Seat.of(n) is some(seat) { return seat }
+  fail GuestError.bad_seat
+}
+
+fn parse_grams(digits: Str) -> Grams {
+  if digits.trim().to_int() is some(n) and Grams.of(n) is some(grams) { return grams }
+  fail GuestError.bad_weight
+}
+
+fn parse_softness(digits: Str) -> Softness {
+  if digits.trim().to_int() is some(n) and Softness.of(n) is some(softness) { return softness }
+  fail GuestError.bad_softness
+}

@@ -1,0 +1,34 @@
+test "a known species needs only its name" {
+  expect parse(each("sea-cucumber", "Sea Cucumber", " sea_cucumber "))
+    == Species.sea_cucumber.guest()
+}
+
+test "any of a species' numbers can be changed" {
+  expect parse("crab@12").load == Load { grams: 70, softness: 0, seat: 12 }
+  expect parse("crab, softness=40, weight=9").load == Load { grams: 9, softness: 40, seat: 88 }
+}
+
+test "a stranger is whatever it's said to be" (load: Load) {
+  guest = parse("Aunt Zoë@{load.seat},weight={load.grams},softness={load.softness}")
+  expect guest.name == "Aunt Zoë" and guest.load == load
+}
+
+test "a stranger needs all three numbers" {
+  expect parse(
+    each("crob", "crob@5,weight=3", "crob@5,softness=3", "crob,weight=3,softness=3")
+  ) fails :stranger(_)
+}
+
+test "mistakes are refused" {
+  expect parse(
+    each("", " @4", "a\nb@4,weight=1,softness=1", "a\tb@4,weight=1,softness=1")
+  ) fails :bad_name
+  expect parse("crab@{each("", "0", "101", "1.5", "tip")}") fails :bad_seat
+  expect parse("crab,weight={each("0", "-3", "501")}") fails :bad_weight
+  expect parse("crab,softness={each("-1", "101")}") fails :bad_softness
+  expect parse("crab,{each("", "weight", "color=red")}") fails :bad_detail(_)
+}
+
+test "no text makes the reader panic" (text: Text) {
+  _ = parse(text) catch _ { return }
+}
