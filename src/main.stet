@@ -1,21 +1,32 @@
 import cli
 import io
 import system
+import ./evening
+import ./guest { Guest }
 import ./recording
 import ./tune
 import ./wav
 
 // Records an anglerfish playing her dinner call, while inedible guests settle on her lure.
 data Options {
-  out: cli.FileOrDash?,     // the WAV file to write, or - for standard output (default dinner.wav)
-  tune: Text?,              // a word for each beat: a note such as F#3, - to hold it, or . to rest
+  out: cli.FileOrDash?,  // the WAV file to write, or - for standard output (default dinner.wav)
+  tune: Text?,           // a word for each beat: a note such as F#3, - to hold it, or . to rest
+  // a guest, as in crab, crab@40 or Maud@60,weight=20,softness=10. Repeat it for more
+  guests: List<Text>,
   tempo: tune.Tempo = 180,  // beats a minute
 }
 
-Options is cli.Cli { out as "-o --out FILE", tune as "-t --tune NOTES" }
+Options is cli.Cli {
+  out as "-o --out FILE", tune as "-t --tune NOTES", guests as "-g --guest GUEST"
+}
 
 fn report(exit_code: u8, message: Str) -> u8 {
   io.report(exit_code, "anglerfish: {system.unquoted_line(message)}")
+}
+
+fn guests_of(options: Options) -> List<Guest> {
+  if options.guests.is_empty() { return guest.regulars() }
+  options.guests.map(text => guest.parse(text))
 }
 
 fn main() -> u8 {
@@ -24,12 +35,14 @@ fn main() -> u8 {
     return report(2, "{e}")
   }
 
-  if recording.length(notes) > wav.max_samples {
+  guests = guests_of(options) catch e { return report(2, "{e}") }
+  scenes = evening.scenes(guests, notes)
+  if recording.length(scenes) > wav.max_samples {
     return report(2, "that's over 13 hours, which is more than a WAV file holds")
   }
 
   path: Path? = if options.out is some(out) { out.path() } else { "dinner.wav" }
-  io.save_or_print(path, add => recording.write(notes, add)) catch e { return report(1, "{e}") }
+  io.save_or_print(path, add => recording.write(scenes, add)) catch e { return report(1, "{e}") }
 
   0
 }

@@ -21,6 +21,9 @@ test "a mistake is explained, and nothing is written" with scenarios {
     expect run_command("--tune '. A2'") == refusal("a tune has to begin with a note, such as A2")
     expect run_command("--tune 'A2 H2'")
       == refusal("'H2' isn't a note from C1 to B6 (such as F#3 or Bb2), a - or a .")
+    expect run_command("-g crab@0")
+      == refusal("a seat is a whole number from 1 (the root) to 100 (the tip)")
+    expect run_command("-g crob").stderr.contains("or ask one of: limpet, barnacle, brittle-star")
     expect run_command("--tempo 0").exit_code == 2
     expect run_command("--tempo 20 --tune 'A2{" -".repeat(17_000)}'")
       == refusal("that's over 13 hours, which is more than a WAV file holds")
@@ -33,6 +36,33 @@ test "a file that can't be written is reported" with scenarios {
     expect run_command("--tune A2 -o nowhere/a.wav") == CommandResult {
       exit_code: 1,
       stderr: "anglerfish: \"nowhere/a.wav\": no such file or folder\n",
+    }
+  })
+}
+
+fn recording_of(arguments: Str) -> List<u8> {
+  expect run_command("{arguments} -o a.wav").exit_code == 0
+  read_file_bytes("a.wav") else panic("it was just written")
+}
+
+test "when all have left, the opening returns exactly" with scenarios {
+  guests = each("", "-g limpet", "-g sponge@1,weight=500 -g crab@100 -g crab@100")
+  with_tool(() => {
+    file = recording_of("--tune 'A2 . C3' --tempo 600 {guests}")
+
+    // After the header and a pause of 0.2 s come three beats, and a second for the last to ring.
+    opening = file[44 + 2 * 8820..][..2 * (3 * 4410 + 44_100)]
+    expect opening.count(byte => byte != 0) > 90_000
+    expect file.ends_with(opening)
+  })
+}
+
+test "a guest's weight, softness and seat change the sound, and its name doesn't" with scenarios {
+  with_tool(() => {
+    crab = recording_of("-t A2 -g crab")
+    expect recording_of("-t A2 -g Maud@88,weight=70,softness=0") == crab
+    for other in ["crab@87", "crab,weight=71", "crab,softness=1"] {
+      expect recording_of("-t A2 -g {other}") != crab
     }
   })
 }

@@ -1,20 +1,23 @@
 // Writes the recording a note at a time, so that a long one needs no more memory than a short one.
 import io
+import ./evening { Scene }
 import ./stalk
-import ./tune { Note }
 import ./twang { sample_rate }
 import ./wav
 
-pub fn length(notes: [Note]) -> Int { notes.sum(note => note.ring + note.silence) }
+pub fn length(scenes: [Scene]) -> Int { scenes.sum(scene => scene.length()) }
 
-pub fn write(notes: [Note], add: fn([u8]) fails io.Error) {
-  require length(notes) <= wav.max_samples
+pub fn write(scenes: [Scene], add: fn([u8]) fails io.Error) {
+  require length(scenes) <= wav.max_samples
 
-  add(wav.header(sample_rate, length(notes)))
-  partials = stalk.partials([])
-  for note in notes {
-    add(wav.encode(twang.twang(partials, note.hertz(), note.ring)))
-    write_silence(note.silence, add)
+  add(wav.header(sample_rate, length(scenes)))
+  for scene in scenes {
+    write_silence(scene.pause, add)
+    partials = stalk.partials(scene.loads)
+    for note in scene.notes {
+      add(wav.encode(twang.twang(partials, note.hertz(), note.ring)))
+      write_silence(note.silence, add)
+    }
   }
 }
 
