@@ -14,50 +14,49 @@ pub data Scene { event: Event, pause: Size, loads: List<Load>, notes: List<Note>
 
 const tenth = sample_rate / 10
 
-pub fn scenes(guests: [Guest], call: Tune) -> List<Scene> {
-  claim result.size == 1 + 2 * guests.size
+// Scenes are made one at a time, since each has its own copy of the loads and the tune.
+pub data Evening { guests: List<Guest>, call: Tune }
+
+pub fn Evening.scene_count(self) -> Int { 1 + 2 * @guests.size }
+
+pub fn Evening.scene(self, at: Size) -> Scene {
+  require at < @scene_count()
 
   // It opens and closes with the whole tune on a bare stalk.
-  claim result[0].loads.is_empty() and result[0].notes == call
-  claim result[result.size - 1].loads.is_empty() and result[result.size - 1].notes == call
+  claim if at == 0 or at == 2 * @guests.size { result.loads.is_empty() and result.notes == @call }
 
   // Each guest joins those who came before, and gets a pause and the whole tune.
-  claim every at in 0..guests.size {
-    result[at + 1].loads == result[at].loads + [guests[at].load]
-      and result[at + 1].pause >= sample_rate / 2
-      and result[at + 1].notes == call
+  claim if 1 <= at <= @guests.size {
+    result.loads == @guests[..at].map(guest => guest.load)
+      and result.pause >= sample_rate / 2
+      and result.notes == @call
   }
 
-  loads = guests.map(guest => guest.load)
-  List.filled_by(1 + 2 * guests.size, at => {
-    if at == 0 {
-      return Scene { event: :opening, pause: 2 * tenth, loads: [], notes: call }
-    }
+  if at == 0 {
+    return Scene { event: :opening, pause: 2 * tenth, loads: [], notes: @call }
+  }
 
-    if at <= loads.size {
-      arrival(loads, at - 1, call)
-    } else {
-      departure(loads, at - 1 - loads.size, call)
-    }
-  })
+  if at <= @guests.size { @arrival(at - 1) } else { @departure(at - 1 - @guests.size) }
 }
 
 // The heavier the guest, the longer she stares.
-fn arrival(loads: [Load], who: Size, call: Tune) -> Scene {
-  pause = 5 * tenth + loads[who].grams.isqrt() * tenth / 2
-  Scene { event: :arrival(who), pause, loads: loads[..who + 1], notes: call }
+fn Evening.arrival(self, who: Size) -> Scene {
+  pause = 5 * tenth + @guests[who].load.grams.isqrt() * tenth / 2
+  Scene { event: :arrival(who), pause, loads: loads_of(@guests[..who + 1]), notes: @call }
 }
 
-fn departure(loads: [Load], who: Size, call: Tune) -> Scene {
-  remaining = loads[who + 1..]
-  if remaining.is_empty() {
+fn Evening.departure(self, who: Size) -> Scene {
+  loads = loads_of(@guests[who + 1..])
+  if loads.is_empty() {
     // She waits, to be sure.
-    return Scene { event: :departure(who), pause: 15 * tenth, loads: [], notes: call }
+    return Scene { event: :departure(who), pause: 15 * tenth, loads, notes: @call }
   }
 
-  hopeful = Note { key: call[0].key, ring: 6 * tenth, silence: 0 }
-  Scene { event: :departure(who), pause: 3 * tenth, loads: remaining, notes: [hopeful] }
+  hopeful = Note { key: @call[0].key, ring: 6 * tenth, silence: 0 }
+  Scene { event: :departure(who), pause: 3 * tenth, loads, notes: [hopeful] }
 }
+
+fn loads_of(guests: [Guest]) -> List<Load> { guests.map(guest => guest.load) }
 
 // In samples, with the pause.
 pub fn Scene.length(self) -> Int { @pause + @notes.sum(note => note.ring + note.silence) }

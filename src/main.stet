@@ -1,11 +1,10 @@
 import cli
 import io
 import system
-import ./evening
+import ./evening { Evening }
 import ./guest { Guest }
 import ./recording
 import ./tune
-import ./wav
 
 // Records an anglerfish playing her dinner call, while inedible guests settle on her lure.
 data Options {
@@ -31,18 +30,18 @@ fn guests_of(options: Options) -> List<Guest> {
 
 fn main() -> u8 {
   options = cli.read<Options>("anglerfish") catch e { return cli.report(e) }
-  notes = tune.parse(options.tune else tune.dinner_call, options.tempo) catch e {
+  call = tune.parse(options.tune else tune.dinner_call, options.tempo) catch e {
     return report(2, "{e}")
   }
 
   guests = guests_of(options) catch e { return report(2, "{e}") }
-  scenes = evening.scenes(guests, notes)
-  if recording.length(scenes) > wav.max_samples {
+  dinner = Evening { guests, call }
+  if recording.length(dinner) is none {
     return report(2, "that's over 13 hours, which is more than a WAV file holds")
   }
 
   path: Path? = if options.out is some(out) { out.path() } else { "dinner.wav" }
-  io.save_or_print(path, add => recording.write(scenes, add)) catch e { return report(1, "{e}") }
+  io.save_or_print(path, add => recording.write(dinner, add)) catch e { return report(1, "{e}") }
 
   0
 }

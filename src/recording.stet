@@ -1,17 +1,24 @@
 // Writes the recording a note at a time, so that a long one needs no more memory than a short one.
 import io
-import ./evening { Scene }
+import ./evening { Evening }
 import ./stalk
 import ./twang { sample_rate }
 import ./wav
 
-pub fn length(scenes: [Scene]) -> Int { scenes.sum(scene => scene.length()) }
+// Returns none if the evening is too long for a WAV file.
+pub fn length(dinner: Evening) -> wav.SampleCount? {
+  var samples: wav.SampleCount = 0
+  for at in 0..dinner.scene_count() {
+    samples = try wav.SampleCount.of(samples + dinner.scene(at).length())
+  }
 
-pub fn write(scenes: [Scene], add: fn([u8]) fails io.Error) {
-  require length(scenes) <= wav.max_samples
+  samples
+}
 
-  add(wav.header(sample_rate, length(scenes)))
-  for scene in scenes {
+pub fn write(dinner: Evening, add: fn([u8]) fails io.Error) {
+  add(wav.header(sample_rate, length(dinner) else panic("the caller has checked the length")))
+  for at in 0..dinner.scene_count() {
+    scene = dinner.scene(at)
     write_silence(scene.pause, add)
     partials = stalk.partials(scene.loads)
     for note in scene.notes {
