@@ -1,0 +1,31 @@
+import ./guest
+
+fn heard(guests: Str) -> Timbre {
+  of(stalk.partials(guests.words().list().map(text => guest.parse(text).load)))
+}
+
+test "the bare stalk is lovely" {
+  expect heard("").verdict == :lovely and heard("").cents_flat == 0.0
+}
+
+test "a limpet makes it slightly sour" {
+  expect heard("limpet").verdict == :sour and 20.0 < heard("limpet").cents_flat < 50.0
+}
+
+test "a crab near the tip makes it a gong, which rings longer" {
+  gong = heard("{each("", "limpet")} crab@{each(80, 88, 100)}")
+  expect gong.verdict == :gong and gong.ring_seconds > 1.5 * heard("").ring_seconds
+}
+
+test "a sea cucumber in the middle makes it a thud" {
+  expect heard("{each("", "limpet crab")} sea-cucumber@{each(45, 50, 55)}").verdict == :thud
+}
+
+test "the seat matters as much as the guest" {
+  expect heard("limpet@2").verdict == :lovely
+
+  // By the root a crab hardly moves the lowest mode, but it has a mode of its own among the
+  // overtones.
+  expect heard("crab@2").verdict == :clang and heard("crab@2").cents_flat < 5.0
+  expect heard("sea-cucumber@1").verdict != :thud
+}
