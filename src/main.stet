@@ -3,14 +3,15 @@ import io
 import system
 import ./evening { Evening }
 import ./guest { Guest }
+import ./guest_list
 import ./recording
 import ./tune
 
 // Records an anglerfish playing her dinner call, while inedible guests settle on her lure.
 data Options {
-  out: cli.FileOrDash?,  // the WAV file to write, or - for standard output (default dinner.wav)
+  out: cli.FileOrDash?,  // the WAV file to write, in place of dinner.wav
   tune: Text?,           // a word for each beat: a note such as F#3, - to hold it, or . to rest
-  // a guest, as in crab, crab@40 or Maud@60,weight=20,softness=10. Repeat it for more
+  // a guest, as in crab, crab@40 or Maud@60,weight=20,softness=10
   guests: List<Text>,
   tempo: tune.Tempo = 180,  // beats a minute
 }
@@ -42,6 +43,14 @@ fn main() -> u8 {
 
   path: Path? = if options.out is some(out) { out.path() } else { "dinner.wav" }
   io.save_or_print(path, add => recording.write(dinner, add)) catch e { return report(1, "{e}") }
+
+  // The list mustn't end up in the sound.
+  page = guest_list.text(dinner)
+  if path is none {
+    io.print_error(page.trim_end())
+  } else {
+    io.write_stdout(page) catch e { return report(1, "the guest list was lost: {e}") }
+  }
 
   0
 }

@@ -66,3 +66,24 @@ test "a guest's weight, softness and seat change the sound, and its name doesn't
     }
   })
 }
+
+const usual_list: [u8] = embed "../test/guest_list.txt"
+
+test "with no options, the regulars come and none is edible" with scenarios {
+  with_tool(() => {
+    expect run_command("") == CommandResult { stdout: usual_list.utf8_lossy() }
+  })
+}
+
+test "chosen guests are listed in order, each as inedible" with scenarios {
+  with_tool(() => {
+    lines = run_command("-t A2 -g urchin@1 -g Maud@100,weight=1,softness=7").stdout
+    expect lines.contains(
+      "Enter urchin (90 g, softness 6), taking seat 1.\n       Inedible: tried one once."
+    )
+    expect lines.contains(
+      "taking seat 100.\n       Inedible: she doesn't eat strangers.\n       ><(((\">O------------------o*"
+    )
+    expect lines.ends_with("Guests: 2. Edible: 0.\n")
+  })
+}

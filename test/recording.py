@@ -25,3 +25,6 @@ with open("dinner.wav", "rb") as saved:
     dinner = saved.read()
 assert run("-o", "-").stdout == dinner, "the same command made another recording"
 assert max(map(abs, samples_of(dinner))) == 29000
+
+piped = run("-o", "-")
+assert piped.stderr == run().stdout, "the list goes to standard error when the sound is piped"
