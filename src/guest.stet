@@ -1,21 +1,24 @@
 // Who comes, and why each of them can't be eaten.
+import random
 import ./stalk { Grams, Load, Seat, Softness }
+import ./timbre { Verdict }
 
 pub data Guest { name: Text, excuse: Text, load: Load }
 
-table Species  | grams: Grams | softness: Softness | seat: Seat | excuse: Str {
-  limpet       | 3            | 5                  | 70         | "all hat"
-  barnacle     | 2            | 0                  | 95         | "a small house with nobody worth having in it"
-  brittle_star | 6            | 12                 | 55         | "five arms and no middle to speak of"
-  sea_spider   | 4            | 8                  | 85         | "legs, joined to other legs"
-  crab         | 70           | 0                  | 88         | "armored, and pinches going down"
-  giant_isopod | 160          | 4                  | 65         | "a woodlouse that has let itself go"
-  iron_snail   | 45           | 2                  | 100        | "made partly of iron, which is cheating"
-  urchin       | 90           | 6                  | 45         | "tried one once"
-  sea_cucumber | 120          | 100                | 50         | "neither a cucumber nor food"
-  sea_pig      | 150          | 85                 | 60         | "no bacon whatsoever"
-  hagfish      | 80           | 90                 | 75         | "mostly slime, and makes more if asked"
-  sponge       | 60           | 70                 | 90         | "a cleaning product"
+// `effect` is what a species does to the tone, at its own weight and seat.
+table Species  | effect: Verdict | grams: Grams | softness: Softness | seat: Seat | excuse: Str {
+  limpet       | :sour           | 3            | 5                  | 70         | "all hat"
+  barnacle     | :sour           | 2            | 0                  | 95         | "a small house with nobody worth having in it"
+  brittle_star | :sour           | 6            | 12                 | 55         | "five arms and no middle to speak of"
+  sea_spider   | :sour           | 4            | 8                  | 85         | "legs, joined to other legs"
+  crab         | :gong           | 70           | 0                  | 88         | "armored, and pinches going down"
+  giant_isopod | :gong           | 160          | 4                  | 65         | "a woodlouse that has let itself go"
+  iron_snail   | :gong           | 45           | 2                  | 100        | "made partly of iron, which is cheating"
+  urchin       | :gong           | 90           | 6                  | 45         | "tried one once"
+  sea_cucumber | :thud           | 120          | 100                | 50         | "neither a cucumber nor food"
+  sea_pig      | :thud           | 150          | 85                 | 60         | "no bacon whatsoever"
+  hagfish      | :thud           | 110          | 90                 | 75         | "mostly slime, and makes more if asked"
+  sponge       | :thud           | 130          | 85                 | 90         | "a cleaning product"
 }
 
 fn Species.guest(self) -> Guest {
@@ -26,6 +29,39 @@ fn Species.guest(self) -> Guest {
 // The guests who come when nobody else is asked.
 pub fn regulars() -> List<Guest> {
   [Species.limpet.guest(), Species.crab.guest(), Species.sea_cucumber.guest()]
+}
+
+// Invites three to five guests. They come from mildest to worst, since nobody would notice a limpet
+// after a sea cucumber.
+pub fn invite(seed: Int) -> List<Guest> {
+  var rng = random.new(seed), guests = List<Guest>()
+  for effect in [Verdict.sour, Verdict.gong, Verdict.thud] {
+    count = if effect is :thud { 1 } else { 1 + rng.below(2) }
+    for species in rng.sample(Species.all.filter(one => one.effect == effect), count) {
+      load = seated(species, guests.map(guest => guest.load), edit rng)
+      guests.push(Guest { ..species.guest(), load })
+    }
+  }
+
+  guests
+}
+
+// At some seats a guest does little, so an invited one shuffles about until it has its effect, and
+// can be heard to. If the others have left it no such seat, it takes its usual one.
+fn seated(species: Species, aboard: [Load], edit rng: random.Rng) -> Load {
+  usual = Load { ..species.guest().load, grams: species.grams * (75 + rng.below(51)) / 100 }
+  before = timbre.of(stalk.partials(aboard))
+  var seats = List.filled_by(stalk.joint_count, at => at + 1)
+  rng.shuffle(edit seats)
+  for seat in seats {
+    load = Load { ..usual, seat }
+    after = timbre.of(stalk.partials(aboard + [load]))
+    if after.verdict == species.effect and after.cents_flat > before.cents_flat + 10.0 {
+      return load
+    }
+  }
+
+  usual
 }
 
 pub type GuestError =

@@ -32,3 +32,19 @@ test "mistakes are refused" {
 test "no text makes the reader panic" (text: Text) {
   _ = parse(text) catch _ { return }
 }
+
+test "a seed invites three to five different guests" (seed: Int) {
+  names = invite(seed).map(guest => guest.name)
+  expect 3 <= names.size <= 5 and Set.of(names).size == names.size
+}
+
+test "every species gets invited by some seed" {
+  names =
+    List.filled_by(50, seed => invite(seed)).flat_map(guests => guests.map(guest => guest.name))
+  expect Set.of(names).size == Species.all.size
+}
+
+test "each species has its effect at its usual seat" {
+  species = each(Species.all)
+  expect timbre.of(stalk.partials([species.guest().load])).verdict == species.effect
+}

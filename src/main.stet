@@ -13,8 +13,11 @@ data Options {
   tune: Text?,           // a word for each beat: a note such as F#3, - to hold it, or . to rest
   // a guest, as in crab, crab@40 or Maud@60,weight=20,softness=10
   guests: List<Text>,
+  seed: Int?,               // let this number invite the guests
   tempo: tune.Tempo = 180,  // beats a minute
 }
+  where seed is none or guests.is_empty(),
+    "choose the guests with --guest or with --seed, but not both"
 
 Options is cli.Cli {
   out as "-o --out FILE", tune as "-t --tune NOTES", guests as "-g --guest GUEST"
@@ -25,6 +28,7 @@ fn report(exit_code: u8, message: Str) -> u8 {
 }
 
 fn guests_of(options: Options) -> List<Guest> {
+  if options.seed is some(seed) { return guest.invite(seed) }
   if options.guests.is_empty() { return guest.regulars() }
   options.guests.map(text => guest.parse(text))
 }

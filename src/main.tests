@@ -87,3 +87,13 @@ test "chosen guests are listed in order, each as inedible" with scenarios {
     expect lines.ends_with("Guests: 2. Edible: 0.\n")
   })
 }
+
+test "a seed always invites the same guests, and another seed invites others" with scenarios {
+  with_tool(() => {
+    first = recording_of("-t A2 --seed 7")
+    expect recording_of("-t A2 --seed 7") == first
+    expect recording_of("-t A2 --seed 8") != first
+    expect run_command("--seed 7 -g crab")
+      == refusal("choose the guests with --guest or with --seed, but not both (see --help)")
+  })
+}

@@ -29,3 +29,16 @@ test "the seat matters as much as the guest" {
   expect heard("crab@2").verdict == :clang and heard("crab@2").cents_flat < 5.0
   expect heard("sea-cucumber@1").verdict != :thud
 }
+
+test "a seed's evening goes from sour, by way of a gong, to a thud" (seed: Int) {
+  loads = guest.invite(seed).map(one => one.load)
+  expect of(stalk.partials(loads[..1])).verdict == :sour
+  expect of(stalk.partials(loads[..loads.size - 1])).verdict == :gong
+  expect of(stalk.partials(loads)).verdict == :thud
+}
+
+// Each of these once sent a sponge that was too light to muffle two heavy guests.
+test "a seed with two heavy gongs still ends in a thud" {
+  loads = guest.invite(each(194, 494, 742)).map(one => one.load)
+  expect of(stalk.partials(loads)).verdict == :thud
+}
