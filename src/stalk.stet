@@ -38,9 +38,14 @@ const plucked_seat = 76
 pub fn partials(loads: [Load]) -> List<Partial> {
   var found = List<Partial>()
   for plane in Plane.all {
-    for partial in partials_in(plane, loads, mode_count) {
-      level = partial.level * plane.loudness * skull_gain(partial.pitch)
-      found.push(Partial { ..partial, level })
+    modes = partials_in(plane, loads, mode_count)
+
+    // A heavy guest by the root can make one overtone shout, and the ear would take that for a
+    // higher pitch. So none gets to be louder than the lowest mode.
+    limit = modes[0].level * skull_gain(modes[0].pitch)
+    for partial in modes {
+      level = (partial.level * skull_gain(partial.pitch)).clamp(-limit, limit)
+      found.push(Partial { ..partial, level: level * plane.loudness })
     }
   }
 

@@ -71,3 +71,18 @@ test "the modes add up to the motion of a stalk that's simulated step by step" {
     expect summed.is_near(pull, 0.005)
   }
 }
+
+fn lowest_is_loudest(loads: [Load]) -> Bool {
+  heard = partials(loads)
+  heard.all(partial => partial.level.abs() <= heard[0].level)
+}
+
+// The ear follows the loudest partial, so it would be no use if that one jumped up as the rest
+// fell.
+test "the lowest partial is always the loudest" (loads: List<Load>) {
+  expect lowest_is_loudest(loads)
+}
+
+test "a guest that resonates by the root doesn't shout down the note" {
+  expect lowest_is_loudest([hard(63, 1)])
+}
