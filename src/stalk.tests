@@ -79,7 +79,7 @@ fn lowest_is_loudest(loads: [Load]) -> Bool {
 
 // The ear follows the loudest partial, so it would be no use if that one jumped up as the rest
 // fell.
-test "the lowest partial is always the loudest" (loads: List<Load>) {
+test "the lowest partial starts out the loudest" (loads: List<Load>) {
   expect lowest_is_loudest(loads)
 }
 
