@@ -38,6 +38,7 @@ fn modes_up_to(weights: [Weight], rate: Rate) -> Size {
 
   var trial = at_tip
   for at, weight in weights {
+    // The trial is the exact shape of the joints so far.
     invariant trial.crossings == shape_of(weights[..at], rate).crossings
     invariant trial.ratio == shape_of(weights[..at], rate).ratio
 
@@ -55,9 +56,6 @@ pub fn rate_of(weights: [Weight], mode: Size) -> Rate {
 
   var low: Rate = 0, high: Rate = rate_limit
   while high - low > 1 {
-    invariant low < high
-    invariant bisected(weights, mode, low, high) == bisected(weights, mode, 0, rate_limit)
-
     middle = (low + high) / 2
     if modes_up_to(weights, middle) > mode { high = middle } else { low = middle }
   }

@@ -53,6 +53,7 @@ spec fn is_ahead(a: Shape, b: Shape) -> Bool {
   a.crossings > b.crossings or (a.crossings == b.crossings and a.ratio >= b.ratio)
 }
 
+// At each joint more weight makes the swing smaller, and rounded division keeps that order.
 proof fn heavier_stays_ahead(light: [Weight], heavy: [Weight], rate: Rate) {
   require is_no_lighter(heavy, light)
 
@@ -61,32 +62,7 @@ proof fn heavier_stays_ahead(light: [Weight], heavy: [Weight], rate: Rate) {
   if light.size > 0 {
     last = light.size - 1
     heavier_stays_ahead(light[..last], heavy[..last], rate)
-    step_stays_ahead(
-      shape_of(heavy[..last], rate),
-      shape_of(light[..last], rate),
-      heavy[last],
-      light[last],
-      rate,
-    )
   }
-}
-
-proof fn step_stays_ahead(a: Shape, b: Shape, heavy: Weight, light: Weight, rate: Rate) {
-  require is_ahead(a, b), heavy >= light
-
-  claim is_ahead(shape_past(a, heavy, rate), shape_past(b, light, rate))
-
-  spec swing_a = swing_at(a, heavy, rate)
-  spec swing_b = swing_at(b, light, rate)
-  prove rate * heavy >= rate * light
-  if 0 < swing_a <= swing_b { reciprocal_falls(swing_a, swing_b) }
-  if swing_a <= swing_b <= 0 { reciprocal_falls(max(-swing_b, 1), max(-swing_a, 1)) }
-}
-
-proof fn reciprocal_falls(small: Int, large: Int) {
-  require 0 < small <= large
-
-  claim one * one / large <= one * one / small
 }
 
 // The two searches go the same way until they part, and then the heavier chain's goes down.

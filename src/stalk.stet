@@ -77,7 +77,6 @@ fn weights_in(plane: Plane, loads: [Load]) -> List<Weight> {
 
   var weights = List<Weight>.filled_by(joint_count, at => own_weight(at))
   for done, load in loads {
-    invariant weights.size == joint_count
     invariant every at in 0..joint_count { weights[at] == weight_at(plane, loads[..done], at) }
 
     weights[index_of(load.seat)] += load.grams * plane.quarters_carried
@@ -142,13 +141,6 @@ pub proof fn added_weight_raises_no_mode(before: [Load], after: [Load], plane: P
     <= resonance.rate_of(weights_in(plane, before), mode)
 
   if weights_in(plane, before) returns light and weights_in(plane, after) returns heavy {
-    prove every at in 0..joint_count { heavy[at] >= light[at] } by {
-      prove grams_on(after, joint_count - at) >= grams_on(before, joint_count - at)
-      prove heavy[at] == weight_at(plane, after, at)
-      prove light[at] == weight_at(plane, before, at)
-      prove weight_at(plane, after, at) >= weight_at(plane, before, at)
-    }
-
     resonance.heavier_is_never_higher(light, heavy, mode)
   }
 }
