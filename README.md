@@ -40,7 +40,8 @@ its sway, so the two beat against each other: slowly for a limpet, and with a go
 Proved, for every input:
 - Added weight raises none of the stalk's modes, in either plane, at any seat and whoever is there
   already. That includes the solver's rounding. Turning the modes into sound is only tested.
-- Nothing clips: a twang is scaled as a whole, and none of its samples is beyond 29,000 of 32,767.
+- No sample of a twang is beyond 29,000 of 32,767, and the step that sets its level scales the whole
+  wave by one factor, so it clips nothing.
 - The first and last scenes are the whole tune on a bare stalk. Each arrival adds that guest to those
   before, and gets a pause of at least half a second and the whole tune. Writing the scenes to the
   file is only tested.
