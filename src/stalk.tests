@@ -22,6 +22,20 @@ test "a hard weight prolongs the ring, and a soft one cuts it short at the same 
   expect shell.pitch == jelly.pitch
 }
 
+test "a sea cucumber at seat 59 drags A2 down to 69 and 75 Hz, and soaks it up" {
+  heard = partials([Load { grams: 120, softness: 100, seat: 59 }])
+  expect (110.0 * heard[0].pitch).is_near(68.92, 0.01) and heard[0].decay.is_near(64.59, 0.01)
+  expect (110.0 * heard[1].pitch).is_near(75.04, 0.01) and heard[1].decay.is_near(58.35, 0.01)
+}
+
+test "the note has the pitch and the ring of each plane's lowest mode" (loads: List<Load>) {
+  heard = partials(loads)
+  for plane in Plane.all {
+    mode = partials_in(plane, loads, 1)[0]
+    expect heard.any(partial => partial.pitch == mode.pitch and partial.decay == mode.decay)
+  }
+}
+
 test "the order of the loads doesn't matter" (a: Load, b: Load, c: Load, shares_seat: Bool) {
   third = if shares_seat { Load { ..c, seat: a.seat } } else { c }
   expect partials_in(:nod, [a, b, third], 3) == partials_in(:nod, [third, a, b], 3)

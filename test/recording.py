@@ -2,6 +2,7 @@
 # Runs the built program, and measures what it writes, knowing nothing of how it was made.
 import array
 import cmath
+import hashlib
 import io
 import math
 import os
@@ -54,6 +55,9 @@ usual = run()
 with open("dinner.wav", "rb") as saved:
     dinner = saved.read()
 assert max(map(abs, samples_of(dinner))) == 29000
+
+opening = hashlib.sha256(dinner[44 : 44 + 2 * 6 * RATE]).hexdigest()
+assert opening.startswith("ff7c2eff34e649e8d790050abd355f8c"), "the bare twang has changed"
 
 piped = run("-o", "-")
 assert piped.stdout == dinner, "the same command made another recording"
