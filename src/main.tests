@@ -75,6 +75,28 @@ test "with no options, the regulars come and none is edible" with scenarios {
   })
 }
 
+const soft_guest_lists: [u8] = embed "../test/soft_guest_lists.txt"
+
+test "a soft guest is listed as a thud, even at a seat that an overtone leaves still"
+    with scenarios {
+  with_tool(() => {
+    var lists = ""
+    for arguments in [
+      "-t A2 -g sea-cucumber@59",
+      "-g sponge",
+      "-t A2 -g sea-pig@69",
+      "-t 'C3 E3 G3 -' --tempo 120 -g hagfish@83",
+      "-t A2 -g sea-cucumber@41",
+    ] {
+      ran = run_command(arguments)
+      expect ran.exit_code == 0
+      lists.add(ran.stdout)
+    }
+
+    expect lists == soft_guest_lists.utf8_lossy()
+  })
+}
+
 test "chosen guests are listed in order, each as inedible" with scenarios {
   with_tool(() => {
     lines = run_command("-t A2 -g urchin@1 -g Maud@100,weight=1,softness=7").stdout

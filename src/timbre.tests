@@ -18,7 +18,7 @@ test "a crab near the tip makes it a gong, which rings longer" {
 }
 
 test "a sea cucumber in the middle makes it a thud" {
-  expect heard("{each("", "limpet crab")} sea-cucumber@{each(45, 50, 55)}").verdict == :thud
+  expect heard("{each("", "limpet crab")} sea-cucumber@{each(40..=60)}").verdict == :thud
 }
 
 test "the seat matters as much as the guest" {
