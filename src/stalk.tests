@@ -100,3 +100,12 @@ test "the lowest partial starts out the loudest" (loads: List<Load>) {
 test "a guest that resonates by the root doesn't shout down the note" {
   expect lowest_is_loudest([hard(63, 1)])
 }
+
+// twang.tests listens to the first seconds of the samples, but a gong rings for much longer.
+test "no overtone outlasts the note" (loads: List<Load>) {
+  heard = partials(loads)
+  pair = Plane.all.map(plane => partials_in(plane, loads, 1)[0].pitch)
+  for partial in heard {
+    expect pair.has(partial.pitch) or partial.decay >= heard[0].decay
+  }
+}

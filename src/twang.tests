@@ -1,5 +1,6 @@
-import ./stalk { Load }
+import ./stalk { Grams, Load, Seat }
 
+fn hard(grams: Grams, seat: Seat) -> Load { Load { grams, softness: 0, seat } }
 fn pure(pitch: F64, decay: F64 = 0.0) -> Partial { Partial { pitch, level: 1.0, decay } }
 fn loudest(samples: [i16]) -> Int { samples.map(sample => Int(sample).abs()).max() else 0 }
 
@@ -37,4 +38,67 @@ test "any loads make a twang that starts and ends at rest, with no flat top" (lo
   expect samples[0] == 0 and samples[3999] == 0
   expect loudest(samples) == peak_level
   expect samples.count(sample => Int(sample).abs() == peak_level) <= 2
+}
+
+// The listener measures the samples a frame at a time. It's told only at which pitches to listen.
+const frame_size = 2048
+
+fn strength_of(frame: [F64], hertz: F64) -> F64 {
+  step = tau * hertz / F64(sample_rate)
+  feedback = 2.0 * step.cos()
+  var last = 0.0, earlier = 0.0
+  for value in frame {  // Goertzel's recurrence, for one line of the spectrum.
+    next = value + feedback * last - earlier
+    earlier = last
+    last = next
+  }
+
+  (last - earlier * step.cos()).hypot(earlier * step.sin())
+}
+
+// Expects the note to be the strongest tone in each frame, until the twang has fallen by 60 dB or
+// three seconds are up. The note is tuned to 220 Hz, so that a frame is long enough to tell it from
+// its overtones.
+fn expect_note_is_strongest(loads: [Load]) {
+  partials = stalk.partials(loads)
+  hertz = 220.0 / partials[0].pitch
+  samples = twang(partials, hertz, 3 * sample_rate)
+  window = List.filled_by(frame_size, at => 1.0 - (tau * F64(at) / F64(frame_size)).cos())
+
+  // The sway carries 3/4 of the weight, so it's at most the root of 4/3 above the nod.
+  tones = partials.map(partial => partial.pitch * hertz).filter(tone => tone < highest_hertz)
+  note_tones = tones.filter(tone => tone < 220.0 * 1.155)
+  overtones = tones[note_tones.size..]
+  beat_hertz = tones[1] - tones[0]
+
+  var last_heard = 0.0
+  for start in 0..samples.size - frame_size by frame_size {
+    if loudest(samples[start..start + frame_size]) < peak_level / 1000 { return }
+
+    frame = List.filled_by(frame_size, at => F64(samples[start + at]) * window[at])
+    note = note_tones.map(tone => strength_of(frame, tone)).max() else panic("there's a note")
+    seconds = seconds_at(start + frame_size / 2)
+    is_heard = overtones.all(tone => strength_of(frame, tone) <= note)
+    if is_heard { last_heard = seconds }
+
+    // Only a dip may hide the note, while its pair are out of step, and only briefly.
+    expect is_heard or (tau * beat_hertz * seconds).cos() < 0.0
+    expect seconds - last_heard < 1.0 / 3.0
+  }
+}
+
+test "whoever is aboard, no overtone in the samples is stronger than the note" (loads: List<Load>) {
+  expect_note_is_strongest(loads)
+}
+
+test "nor does any one guest, at any seat, make an overtone stronger than the note" (load: Load) {
+  expect_note_is_strongest([load])
+}
+
+test "an overtone's pair, which ring as one, don't shout down a note whose pair are apart" {
+  expect_note_is_strongest([hard(500, 100), hard(each(30, 500), each(1, 5))])
+}
+
+test "an overtone doesn't take over in the long dip of a slow beat" {
+  expect_note_is_strongest([hard(70, each(1..=8))])
 }
