@@ -34,22 +34,47 @@ const lure_weight = 12
 // She pulls the stalk aside at this seat, and lets go.
 const plucked_seat = 76
 
-// Returns the stalk's partials, the lowest first.
+// Returns the stalk's partials, the lowest first. The *note* is the lowest mode of each plane, and
+// the rest are its overtones.
 pub fn partials(loads: [Load]) -> List<Partial> {
-  var found = List<Partial>()
+  var note = List<Partial>(), overtones = List<Partial>()
   for plane in Plane.all {
-    modes = partials_in(plane, loads, mode_count)
+    modes = partials_in(plane, loads, mode_count).map(mode => {
+      Partial { ..mode, level: mode.level * skull_gain(mode.pitch) * plane.loudness }
+    })
 
-    // A heavy guest by the root can make one overtone shout, and the ear would take that for a
-    // higher pitch. So none gets to be louder than the lowest mode.
-    limit = modes[0].level * skull_gain(modes[0].pitch)
-    for partial in modes {
-      level = (partial.level * skull_gain(partial.pitch)).clamp(-limit, limit)
-      found.push(Partial { ..partial, level: level * plane.loudness })
-    }
+    note.push(modes[0])
+    overtones.extend(modes[1..])
   }
 
-  found.sorted_by(partial => partial.pitch)
+  (note + kept_under(note[0], overtones)).sorted_by(partial => partial.pitch)
+}
+
+// Partials within this ratio add up to one tone. The note's own pair can be nearly this far apart.
+const tone_width = 1.16
+
+// An overtone starts at no more than this share of the lowest partial, and decays at least this
+// many times as fast, so that it soon stays under the dips of the note's beat too. The bare stalk
+// is inside both limits, at 0.68 and 1.4.
+const loudest_overtone = 0.75
+const least_overtone_decay = 4.0 / 3.0
+
+// The ear takes the strongest tone for the pitch. Left alone, an overtone can shout down the note,
+// or outlast it because it leaves a soft guest's seat still, and then weight would lift the tune.
+fn kept_under(lowest: Partial, overtones: [Partial]) -> List<Partial> {
+  overtones.map(overtone => {
+    together =
+      overtones.sum(other => if is_one_tone(overtone, other) { other.level.abs() } else { 0.0 })
+    Partial {
+      pitch: overtone.pitch,
+      level: overtone.level * min(1.0, loudest_overtone * lowest.level / together),
+      decay: max(overtone.decay, least_overtone_decay * lowest.decay),
+    }
+  })
+}
+
+fn is_one_tone(a: Partial, b: Partial) -> Bool {
+  max(a.pitch, b.pitch) <= tone_width * min(a.pitch, b.pitch)
 }
 
 // Her skull is the sounding board. It favors the middle of the range, as a small one does.

@@ -100,5 +100,5 @@ test "an overtone's pair, which ring as one, don't shout down a note whose pair 
 }
 
 test "an overtone doesn't take over in the long dip of a slow beat" {
-  expect_note_is_strongest([hard(70, each(1..=8))])
+  expect_note_is_strongest([hard(each(70, 160), each(1..=8))])
 }
