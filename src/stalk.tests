@@ -101,6 +101,12 @@ test "a guest that resonates by the root doesn't shout down the note" {
   expect lowest_is_loudest([hard(63, 1)])
 }
 
+// Drawn loads seldom share a seat, and it takes a heap by the root to resonate with the note
+// itself.
+test "nor does a heap on one seat make a higher partial the loudest" {
+  expect lowest_is_loudest(List.filled(each(1..=30), hard(500, each(1..=4))))
+}
+
 // twang.tests listens to the first seconds of the samples, but a gong rings for much longer.
 test "no overtone outlasts the note" (loads: List<Load>) {
   heard = partials(loads)
