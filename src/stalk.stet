@@ -47,6 +47,8 @@ pub fn partials(loads: [Load]) -> List<Partial> {
     overtones.extend(modes[1..])
   }
 
+  // A heap by the root can resonate with the sway, whose pitch is the higher of the two.
+  note[1].level = min(note[1].level, note[0].level)
   (note + kept_under(note[0], overtones)).sorted_by(partial => partial.pitch)
 }
 
