@@ -1,20 +1,22 @@
 # Notes
 
 ## Open questions
-- **What is "the pitch" of a gong?** Here it's the lowest partial, and the rule is kept for every
-  partial: the first, the second and so on each stay or fall. A great weight can push the lowest
-  partial below what a speaker plays, or a soft guest can hush it before an overtone, and a listener
-  may then follow a higher one.
-- **Does the owner want a picture?** The brief names SVG and PPM, but describes only a recording and
-  a printed list, so there's no picture.
+- **Is the note's beating pair one pitch?** Here it is. The two are up to 2.5 semitones apart, and
+  the lower never starts out the weaker. But both have to keep their ring, so with a soft guest the
+  higher can outlast the lower.
+- **How brief is the dip of a beat?** Here it's under a third of a second. But a note that's dragged
+  far below hearing beats so slowly that its dips can be longer.
 
 ## Rules that must always hold
-1. Added weight never raises the pitch, wherever it sits and whoever is there already.
+1. Added weight never raises the pitch, wherever it sits and whoever is there already. The pitch is
+   the strongest tone in the recording, and that's always the note: the stalk's lowest tone, or the
+   pair that beat there. From the start of a twang until it has died away, no overtone is stronger,
+   except in the brief dips of a beat.
 2. The tone depends on the guests' weight, softness and seat, and on nothing else about them.
 3. When all have left, the opening tune returns exactly, sample for sample.
 4. Nothing clips.
 5. Her first tune is in tune. A limpet sours it, a crab near the tip makes it a gong, and a sea
-   cucumber in the middle makes it a thud.
+   cucumber at any seat from 40 to 60 makes it a thud, alone or after those two.
 6. Every guest gets a pause and a playing of the tune, and is on the list as inedible.
 7. The same command always makes the same recording.
 
@@ -26,6 +28,9 @@
 - A tune has to begin with a note. Its last note, or the rest after it, lasts a second longer.
 - A note rings for at most 30 seconds, and the rest of its length is silence.
 - Every twang has the same peak, and starts a little sharp, whoever is aboard.
+- A great weight can drag the note below what a speaker plays. It's still the strongest tone in the
+  file.
+- There's no picture.
 - Guests may share a seat, and a species may come more than once.
 - A seed invites one or two sour guests, one or two gongs and one thud, in that order. Each weighs
   within about a quarter of its species' weight, and picks a seat at which it can be heard.

@@ -36,6 +36,9 @@ twang is the sum of the chain's own modes, so no guest has a sound effect. Weigh
 modes that move its seat, and softness soaks them up. A guest also loads the stalk's nod more than
 its sway, so the two beat against each other: slowly for a limpet, and with a gong's wobble for a crab.
 
+The lowest of those pairs is the note. Its overtones are held under it, so that it's the tone you
+follow: whoever is aboard, they start out weaker and die away sooner.
+
 ## What's proved, and what's tested
 Proved, for every input:
 - Added weight raises none of the stalk's modes, in either plane, at any seat and whoever is there
@@ -52,7 +55,10 @@ Only tested:
 - The opening returns byte for byte, and the same command makes the same file.
 - A guest's weight, softness and seat change the sound, and its name doesn't.
 - The bare stalk is in tune, and the sour note, the gong and the thud measure as such in the WAV file.
-- The lowest partial starts out the loudest.
+- The note is the strongest tone, except in the brief dips of its beat, so added weight doesn't raise
+  the pitch that you hear. That's measured in the first three seconds of the samples, for drawn
+  guests, with the note at 220 Hz. Beyond those, the test is that no overtone decays more slowly than
+  the lowest partial.
 - Reading tunes and guests, the seed's choices, and the guest list.
 
 Checked as it runs: the recording fits in a WAV file, which holds about 13 hours.
