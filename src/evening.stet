@@ -24,12 +24,27 @@ pub fn Evening.scene(self, at: Size) -> Scene {
 
   // It opens and closes with the whole tune on a bare stalk.
   claim if at == 0 or at == 2 * @guests.size { result.loads.is_empty() and result.notes == @call }
+  claim if at == 0 { result.event is :opening }
 
-  // Each guest joins those who came before, and gets a pause and the whole tune.
+  // Each guest joins those who came before, and gets a pause of 0.55 to 1.6 s and the whole tune.
   claim if 1 <= at <= @guests.size {
-    result.loads == @guests[..at].map(guest => guest.load)
-      and result.pause >= sample_rate / 2
+    result.event is :arrival(who)
+      and who == at - 1
+      and result.loads == @guests[..at].map(guest => guest.load)
+      and 55 * sample_rate <= 100 * result.pause <= 160 * sample_rate
       and result.notes == @call
+  }
+
+  // They leave in the order that they came, and those who came later stay aboard.
+  claim if at > @guests.size {
+    result.event is :departure(who)
+      and who == at - @guests.size - 1
+      and result.loads == @guests[who + 1..].map(guest => guest.load)
+  }
+
+  // Until the last has gone, she tries only the tune's first note.
+  claim if @guests.size < at < 2 * @guests.size {
+    result.notes.size == 1 and result.notes[0].key == @call[0].key and result.notes[0].ring > 0
   }
 
   if at == 0 {
@@ -60,3 +75,30 @@ fn loads_of(guests: [Guest]) -> List<Load> { guests.map(guest => guest.load) }
 
 // In samples, with the pause.
 pub fn Scene.length(self) -> Int { @pause + @notes.sum(note => note.ring + note.silence) }
+
+// The stalk changes by just the guest whom the event names, so nobody comes or goes unannounced.
+pub proof fn only_the_named_guest_moves(dinner: Evening, at: Size) {
+  require 1 <= at < dinner.scene_count()
+
+  claim if dinner.scene(at - 1) returns before and dinner.scene(at) returns now {
+    match now.event {
+      :opening => false
+      :arrival(who) => now.loads == before.loads + [dinner.guests[who].load]
+      :departure(who) => [dinner.guests[who].load] + now.loads == before.loads
+    }
+  }
+}
+
+// The evening doesn't end while anyone is aboard, or go on once they've all left.
+pub proof fn it_ends_when_all_have_left(dinner: Evening, at: Size) {
+  require 1 <= at < dinner.scene_count()
+
+  claim dinner.scene(at).loads.is_empty() == (at == dinner.scene_count() - 1)
+}
+
+pub proof fn a_heavier_guest_gets_no_shorter_pause(dinner: Evening, light: Size, heavy: Size) {
+  require light < dinner.guests.size, heavy < dinner.guests.size
+  require dinner.guests[light].load.grams <= dinner.guests[heavy].load.grams
+
+  claim dinner.scene(1 + light).pause <= dinner.scene(1 + heavy).pause
+}
