@@ -1,4 +1,6 @@
 // The printed guest list, which follows the recording scene by scene.
+part guest_list_proof
+
 import ./evening { Evening, Scene }
 import ./guest { Guest }
 import ./stalk { Load, joint_count }
@@ -6,19 +8,49 @@ import ./timbre { Timbre }
 import ./twang { sample_rate }
 
 pub fn text(dinner: Evening) -> Text {
+  // Every guest is on the list, as inedible.
+  claim every guest in dinner.guests { lists_as_inedible(result.bytes, guest) }
+  claim result.ends_with("  Guests: {dinner.guests.size}. Edible: 0.\n")
+
   var page = "NOBODY EDIBLE CAME\n", elapsed = 0
   for at in 0..dinner.scene_count() {
+    invariant every who, guest in dinner.guests {
+      if who + 1 < at { lists_as_inedible(page.bytes, guest) }
+    }
+
     scene = dinner.scene(at)
-    page.add(
-      "\n{clock(elapsed).pad_start(5)}  {lines_of(scene, dinner.guests).join("\n       ")}\n"
-    )
+    entry = entry_of(scene, dinner.guests, elapsed)
+    proof nobody_is_struck_off(page.bytes, entry.bytes, dinner.guests)
+    page.add(entry)
     elapsed += scene.length()
   }
 
-  page + "\n{clock(elapsed).pad_start(5)}  Guests: {dinner.guests.size}. Edible: 0.\n"
+  total = "\n{clock(elapsed).pad_start(5)}  Guests: {dinner.guests.size}. Edible: 0.\n"
+  proof nobody_is_struck_off(page.bytes, total.bytes, dinner.guests)
+  page + total
+}
+
+fn entry_of(scene: Scene, guests: [Guest], elapsed: Int) -> Text {
+  claim if scene.event is :arrival(who) { lists_as_inedible(result.bytes, guests[who]) }
+
+  time = "\n{clock(elapsed).pad_start(5)}  "
+  lines = lines_of(scene, guests).join("\n       ")
+  prove if scene.event is :arrival(who) { lines.bytes.starts_with(notice_of(guests[who])) }
+  entry = "{time}{lines}\n"
+  prove if scene.event is :arrival(who) {
+    appears_at(entry.bytes, notice_of(guests[who]), time.size)
+  }
+
+  entry
 }
 
 fn lines_of(scene: Scene, guests: [Guest]) -> List<Text> {
+  claim if scene.event is :arrival(who) {
+    result.size == 3
+      and result[0].bytes == entrance_of(guests[who])
+      and result[1].bytes == refusal_of(guests[who])
+  }
+
   heard = timbre.of(stalk.partials(scene.loads))
   match scene.event {
     :opening => ["She calls dinner.", "{picture([])}  {description(heard)}"]
@@ -73,4 +105,21 @@ table lump(grams: Int) -> Str {
 fn clock(samples: Int) -> Text {
   seconds = samples / sample_rate
   "{seconds / 60}:{(seconds % 60).zero_pad(2)}"
+}
+
+// The claims spell out the words for themselves, so that a slip in the code can't change both.
+spec fn entrance_of(guest: Guest) -> [u8] {
+  Load { grams, softness, seat } = guest.load
+  "Enter {guest.name} ({grams} g, softness {softness}), taking seat {seat}.".bytes
+}
+
+spec fn refusal_of(guest: Guest) -> [u8] { "Inedible: {guest.excuse}.".bytes }
+
+spec fn notice_of(guest: Guest) -> [u8] {
+  entrance_of(guest) + "\n       ".bytes + refusal_of(guest)
+}
+
+spec fn lists_as_inedible(page: [u8], guest: Guest) -> Bool {
+  opaque
+  page.contains(notice_of(guest))
 }
