@@ -52,7 +52,7 @@ fn modes_up_to(weights: [Weight], rate: Rate) -> Size {
 pub fn rate_of(weights: [Weight], mode: Size) -> Rate {
   require mode < weights.size
 
-  claim result == bisected(weights, mode, 0, rate_limit)
+  claim result == solved_rate(weights, mode)
 
   var low: Rate = 0, high: Rate = rate_limit
   while high - low > 1 {

@@ -1,16 +1,34 @@
 // The proof that added weight never raises a mode, rounding and all.
 part of resonance
 
-// No mode of a heavier chain is above the same mode of a lighter one.
-pub proof fn heavier_is_never_higher(light: [Weight], heavy: [Weight], mode: Size) {
-  require is_no_lighter(heavy, light), mode < light.size
+// The answer that `rate_of` is proved to give.
+pub spec fn solved_rate(weights: [Int], mode: Size) -> Int {
+  opaque
 
-  claim rate_of(heavy, mode) <= rate_of(light, mode)
+  claim 1 <= result <= rate_limit
 
-  bisection_is_ordered(light, heavy, mode, 0, rate_limit)
+  bisected(weights, mode, 0, rate_limit)
 }
 
-pub spec fn is_no_lighter(heavy: [Weight], light: [Weight]) -> Bool {
+// No mode of a heavier chain is above the same mode of a lighter one, or above any later mode.
+pub proof fn heavier_is_never_higher(light: [Int], heavy: [Int], mode: Size, later: Size) {
+  require is_no_lighter(heavy, light), mode <= later
+
+  claim solved_rate(heavy, mode) <= solved_rate(light, later)
+
+  bisection_is_ordered(light, heavy, mode, later, 0, rate_limit)
+}
+
+// If no joint is lighter than 2, the rates stay in the lower half of their range.
+pub proof fn sturdy_chain_rings_low(weights: [Int], mode: Size) {
+  require mode < weights.size, every weight in weights { weight >= 2 }
+
+  claim solved_rate(weights, mode) <= 2 * one
+
+  sturdy_chain_always_crosses(weights)
+}
+
+pub spec fn is_no_lighter(heavy: [Int], light: [Int]) -> Bool {
   heavy.size == light.size and every at in 0..light.size { heavy[at] >= light[at] }
 }
 
@@ -30,13 +48,13 @@ spec fn shape_past(shape: Shape, weight: Int, rate: Int) -> Shape {
   Shape { crossings: shape.crossings + 1, ratio: -(one * one / max(-swing, 1)) }
 }
 
-spec fn shape_of(weights: [Weight], rate: Int) -> Shape {
+spec fn shape_of(weights: [Int], rate: Int) -> Shape {
   last = weights.last() else return Shape { crossings: 0, ratio: one }
   shape_past(shape_of(weights[..weights.size - 1], rate), last, rate)
 }
 
-spec fn bisected(weights: [Weight], mode: Size, low: Rate, high: Rate) -> Int {
-  claim if low <= high { low <= result <= high }
+spec fn bisected(weights: [Int], mode: Size, low: Rate, high: Rate) -> Int {
+  claim if low < high { low < result <= high }
   decreases high - low
 
   if high - low <= 1 { return high }
@@ -54,7 +72,7 @@ spec fn is_ahead(a: Shape, b: Shape) -> Bool {
 }
 
 // At each joint more weight makes the swing smaller, and rounded division keeps that order.
-proof fn heavier_stays_ahead(light: [Weight], heavy: [Weight], rate: Rate) {
+proof fn heavier_stays_ahead(light: [Int], heavy: [Int], rate: Rate) {
   require is_no_lighter(heavy, light)
 
   claim is_ahead(shape_of(heavy, rate), shape_of(light, rate))
@@ -66,16 +84,32 @@ proof fn heavier_stays_ahead(light: [Weight], heavy: [Weight], rate: Rate) {
 }
 
 // The two searches go the same way until they part, and then the heavier chain's goes down.
-proof fn bisection_is_ordered(light: [Weight], heavy: [Weight], mode: Size, low: Rate, high: Rate) {
-  require is_no_lighter(heavy, light)
+proof fn bisection_is_ordered(
+  light: [Int],
+  heavy: [Int],
+  mode: Size,
+  later: Size,
+  low: Rate,
+  high: Rate,
+) {
+  require is_no_lighter(heavy, light), mode <= later
 
-  claim bisected(heavy, mode, low, high) <= bisected(light, mode, low, high)
+  claim bisected(heavy, mode, low, high) <= bisected(light, later, low, high)
   decreases high - low
 
   if high - low > 1 {
     middle = (low + high) / 2
     heavier_stays_ahead(light, heavy, middle)
-    bisection_is_ordered(light, heavy, mode, low, middle)
-    bisection_is_ordered(light, heavy, mode, middle, high)
+    bisection_is_ordered(light, heavy, mode, later, low, middle)
+    bisection_is_ordered(light, heavy, mode, later, middle, high)
   }
+}
+
+proof fn sturdy_chain_always_crosses(weights: [Int]) {
+  require every weight in weights { weight >= 2 }
+
+  claim shape_of(weights, 2 * one).crossings == weights.size
+  claim shape_of(weights, 2 * one).ratio >= -one
+
+  if weights.size > 0 { sturdy_chain_always_crosses(weights[..weights.size - 1]) }
 }

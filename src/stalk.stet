@@ -1,5 +1,7 @@
 // The one simulated stalk: a hundred joints of a gram each, with the lure at the tip. Every tone
 // that the program makes is worked out here, from the loads that sit on it.
+part stalk_proof
+
 import ./resonance { Rate, Weight }
 
 pub const joint_count = 100
@@ -37,19 +39,31 @@ const plucked_seat = 76
 // Returns the stalk's partials, the lowest first. The *note* is the lowest mode of each plane, and
 // the rest are its overtones.
 pub fn partials(loads: [Load]) -> List<Partial> {
-  var note = List<Partial>(), overtones = List<Partial>()
-  for plane in Plane.all {
-    modes = partials_in(plane, loads, mode_count).map(mode => {
-      Partial { ..mode, level: mode.level * skull_gain(mode.pitch) * plane.loudness }
-    })
+  // There's a partial at the pitch of each mode, and at no other.
+  claim is_permutation(result.map(partial => partial.pitch), sounded_pitches(loads))
+  claim is_rising(result.map(partial => partial.pitch))
 
-    note.push(modes[0])
-    overtones.extend(modes[1..])
-  }
+  note_then_overtones(loads).sorted_by(partial => partial.pitch)
+}
+
+fn note_then_overtones(loads: [Load]) -> List<Partial> {
+  claim identical(result.map(partial => partial.pitch), sounded_pitches(loads))
+
+  nod = voice_of(:nod, loads)
+  sway = voice_of(:sway, loads)
 
   // A heap by the root can resonate with the sway, whose pitch is the higher of the two.
-  note[1].level = min(note[1].level, note[0].level)
-  (note + kept_under(note[0], overtones)).sorted_by(partial => partial.pitch)
+  higher = Partial { ..sway[0], level: min(sway[0].level, nod[0].level) }
+  [nod[0], higher] + kept_under(nod[0], nod[1..] + sway[1..])
+}
+
+fn voice_of(plane: Plane, loads: [Load]) -> List<Partial> {
+  claim result.size == mode_count
+  claim every mode, partial in result { identical(partial.pitch, pitch_of(plane, loads, mode)) }
+
+  partials_in(plane, loads, mode_count).map(mode => {
+    Partial { ..mode, level: mode.level * skull_gain(mode.pitch) * plane.loudness }
+  })
 }
 
 // Partials within this ratio add up to one tone. The note's own pair can be nearly this far apart.
@@ -64,6 +78,9 @@ const least_overtone_decay = 4.0 / 3.0
 // The ear takes the strongest tone for the pitch. Left alone, an overtone can shout down the note,
 // or outlast it because it leaves a soft guest's seat still, and then weight would lift the tune.
 fn kept_under(lowest: Partial, overtones: [Partial]) -> List<Partial> {
+  claim result.size == overtones.size
+  claim every at, kept in result { identical(kept.pitch, overtones[at].pitch) }
+
   overtones.map(overtone => {
     together =
       overtones.sum(other => if is_one_tone(overtone, other) { other.level.abs() } else { 0.0 })
@@ -84,6 +101,9 @@ fn skull_gain(pitch: F64) -> F64 { pitch.hypot(1.0).sqrt() / (1.0 + (pitch / 24.
 
 // Each level is the mode's pull on her skull, as a share of the pull that she gave the stalk.
 fn partials_in(plane: Plane, loads: [Load], count: Size) -> List<Partial> {
+  claim result.size == count
+  claim every mode, partial in result { identical(partial.pitch, pitch_of(plane, loads, mode)) }
+
   bare_rate = resonance.rate_of(weights_in(plane, []), 0)
   weights = weights_in(plane, loads)
   List.filled_by(count, mode => {
@@ -99,8 +119,7 @@ fn partials_in(plane: Plane, loads: [Load], count: Size) -> List<Partial> {
 fn index_of(seat: Seat) -> Size { joint_count - seat }
 
 fn weights_in(plane: Plane, loads: [Load]) -> List<Weight> {
-  claim result.size == joint_count
-  claim every at in 0..joint_count { result[at] == weight_at(plane, loads, at) }
+  claim result == chain_of(plane, loads)
 
   var weights = List<Weight>.filled_by(joint_count, at => own_weight(at))
   for done, load in loads {
@@ -159,30 +178,71 @@ spec fn weight_at(plane: Plane, loads: [Load], at: Int) -> Int {
   own_weight(at) + plane.quarters_carried * grams_on(loads, joint_count - at)
 }
 
-// If no seat has lost weight, then no mode has risen, whatever has become of the softness.
-pub proof fn added_weight_raises_no_mode(before: [Load], after: [Load], plane: Plane, mode: Size) {
-  require mode < joint_count
-  require every seat in 1..=joint_count { grams_on(after, seat) >= grams_on(before, seat) }
+spec fn chain_of(plane: Plane, loads: [Load]) -> [Int] {
+  range_list(0, joint_count).map(at => weight_at(plane, loads, at))
+}
 
-  claim resonance.rate_of(weights_in(plane, after), mode)
-    <= resonance.rate_of(weights_in(plane, before), mode)
+spec fn pitch_of(plane: Plane, loads: [Load], mode: Size) -> F64 {
+  opaque
 
-  if weights_in(plane, before) returns light and weights_in(plane, after) returns heavy {
-    resonance.heavier_is_never_higher(light, heavy, mode)
+  claim result > 0.0
+
+  rate = resonance.solved_rate(chain_of(plane, loads), mode)
+  bare_rate = resonance.solved_rate(chain_of(plane, []), 0)
+  (F64(rate) / F64(bare_rate)).sqrt()
+}
+
+spec fn sounded_pitches(loads: [Load]) -> [F64] {
+  [pitch_of(:nod, loads, 0), pitch_of(:sway, loads, 0)]
+    + range_list(1, mode_count).map(mode => pitch_of(:nod, loads, mode))
+    + range_list(1, mode_count).map(mode => pitch_of(:sway, loads, mode))
+}
+
+spec fn is_rising(pitches: [F64]) -> Bool {
+  every i in 0..pitches.size {
+    every j in i..pitches.size { pitches[i] <= pitches[j] }
   }
 }
 
-pub proof fn an_arrival_raises_no_mode(
-  before: [Load],
-  after: [Load],
-  newcomer: Load,
-  plane: Plane,
-  mode: Size,
-) {
-  require mode < joint_count, after == before + [newcomer]
+pub spec fn has_lost_no_weight(before: [Load], after: [Load]) -> Bool {
+  every seat in 1..=joint_count { grams_on(after, seat) >= grams_on(before, seat) }
+}
+
+// If no seat has lost weight, then no mode has risen, whatever has become of the softness.
+pub proof fn added_weight_raises_no_mode(before: [Load], after: [Load], plane: Plane, mode: Size) {
+  require mode < joint_count, has_lost_no_weight(before, after)
 
   claim resonance.rate_of(weights_in(plane, after), mode)
     <= resonance.rate_of(weights_in(plane, before), mode)
 
-  added_weight_raises_no_mode(before, after, plane, mode)
+  resonance.heavier_is_never_higher(chain_of(plane, before), chain_of(plane, after), mode, mode)
+}
+
+// Nor has any of the partials that the recording is made from, counting from the lowest.
+pub proof fn added_weight_raises_no_partial(before: [Load], after: [Load]) {
+  require has_lost_no_weight(before, after)
+
+  claim if partials(before) returns light and partials(after) returns heavy {
+    heavy.size == light.size and every at in 0..light.size { heavy[at].pitch <= light[at].pitch }
+  }
+
+  if partials(before) returns light and partials(after) returns heavy {
+    no_sounded_pitch_rises(before, after)
+    sorting_keeps_order(
+      sounded_pitches(after),
+      sounded_pitches(before),
+      heavy.map(partial => partial.pitch),
+      light.map(partial => partial.pitch),
+    )
+  }
+}
+
+pub proof fn an_arrival_raises_no_partial(before: [Load], after: [Load], newcomer: Load) {
+  require after == before + [newcomer]
+
+  claim if partials(before) returns light and partials(after) returns heavy {
+    heavy.size == light.size and every at in 0..light.size { heavy[at].pitch <= light[at].pitch }
+  }
+
+  added_weight_raises_no_partial(before, after)
 }
