@@ -1,6 +1,6 @@
 // The one simulated stalk: a hundred joints of a gram each, with the lure at the tip. Every tone
 // that the program makes is worked out here, from the loads that sit on it.
-part stalk_proof
+part stalk_proof, overtone_proof
 
 import ./resonance { Rate, Weight }
 
@@ -48,6 +48,8 @@ pub fn partials(loads: [Load]) -> List<Partial> {
 
 fn note_then_overtones(loads: [Load]) -> List<Partial> {
   claim identical(result.map(partial => partial.pitch), sounded_pitches(loads))
+  claim 0.0 < result[1].level <= result[0].level
+  claim are_under(result[2..], result[0])
 
   nod = voice_of(:nod, loads)
   sway = voice_of(:sway, loads)
@@ -57,8 +59,17 @@ fn note_then_overtones(loads: [Load]) -> List<Partial> {
   [nod[0], higher] + kept_under(nod[0], nod[1..] + sway[1..])
 }
 
-fn voice_of(plane: Plane, loads: [Load]) -> List<Partial> {
-  claim result.size == mode_count
+// The physics keeps a mode far inside these ranges, but that isn't proved, so they're checked.
+type Voice = List<Partial>
+  where it.size == mode_count and is_audible(it[0]) and it.all(partial => is_tame(partial))
+
+fn is_audible(lowest: Partial) -> Bool { 0.1 <= lowest.level <= 100.0 }
+
+fn is_tame(partial: Partial) -> Bool {
+  1e-9 <= partial.pitch <= 1e9 and partial.level.abs() <= 1e5 and 0.1 <= partial.decay <= 1e9
+}
+
+fn voice_of(plane: Plane, loads: [Load]) -> Voice {
   claim every mode, partial in result { identical(partial.pitch, pitch_of(plane, loads, mode)) }
 
   partials_in(plane, loads, mode_count).map(mode => {
@@ -78,18 +89,38 @@ const least_overtone_decay = 4.0 / 3.0
 // The ear takes the strongest tone for the pitch. Left alone, an overtone can shout down the note,
 // or outlast it because it leaves a soft guest's seat still, and then weight would lift the tune.
 fn kept_under(lowest: Partial, overtones: [Partial]) -> List<Partial> {
+  proved require is_audible(lowest), is_tame(lowest), overtones.size <= 2 * mode_count
+  proved require every overtone in overtones { is_tame(overtone) }
+
   claim result.size == overtones.size
   claim every at, kept in result { identical(kept.pitch, overtones[at].pitch) }
+  claim are_under(result, lowest)
 
-  overtones.map(overtone => {
-    together =
-      overtones.sum(other => if is_one_tone(overtone, other) { other.level.abs() } else { 0.0 })
+  limit = loudest_overtone * lowest.level
+  kept = overtones.map(overtone => {
+    together = level_around(overtone, overtones)
     Partial {
       pitch: overtone.pitch,
-      level: overtone.level * min(1.0, loudest_overtone * lowest.level / together),
+      level: overtone.level * if together > limit { limit / together } else { 1.0 },
       decay: max(overtone.decay, least_overtone_decay * lowest.decay),
     }
   })
+
+  prove every base in kept { level_from(base.pitch, kept) <= limit + 1e-9 } by {
+    band_stays_under(overtones, kept, base.pitch, limit)
+  }
+
+  prove every at in 0..kept.size { kept[at].level.abs() <= limit + 1e-9 } by {
+    one_stays_under(overtones, at, limit)
+  }
+
+  kept
+}
+
+fn level_around(overtone: Partial, overtones: [Partial]) -> F64 {
+  claim identical(result, level_near(overtone, overtones))
+
+  overtones.sum(other => if is_one_tone(overtone, other) { other.level.abs() } else { 0.0 })
 }
 
 fn is_one_tone(a: Partial, b: Partial) -> Bool {
@@ -202,6 +233,25 @@ spec fn is_rising(pitches: [F64]) -> Bool {
   every i in 0..pitches.size {
     every j in i..pitches.size { pitches[i] <= pitches[j] }
   }
+}
+
+// Each overtone starts at no more than 3/4 of the lowest partial, even with all that are up to 2.5
+// semitones above it, and decays at least 4/3 as fast. The billionth is for rounding.
+spec fn are_under(overtones: [Partial], lowest: Partial) -> Bool {
+  every overtone in overtones {
+    is_under(overtone, lowest)
+      and level_from(overtone.pitch, overtones) <= 0.75 * lowest.level + 1e-9
+  }
+}
+
+spec fn is_under(overtone: Partial, lowest: Partial) -> Bool {
+  overtone.level.abs() <= 0.75 * lowest.level + 1e-9 and overtone.decay >= 4.0 / 3.0 * lowest.decay
+}
+
+spec fn level_from(base: F64, partials: [Partial]) -> F64 {
+  last = partials.last() else return 0.0
+  level_from(base, partials[..partials.size - 1])
+    + if base <= last.pitch <= 1.16 * base { last.level.abs() } else { 0.0 }
 }
 
 pub spec fn has_lost_no_weight(before: [Load], after: [Load]) -> Bool {

@@ -115,3 +115,58 @@ test "no overtone outlasts the note" (loads: List<Load>) {
     expect pair.has(partial.pitch) or partial.decay >= heard[0].decay
   }
 }
+
+// Many of one guest. No WAV file has room for 20,000 guests, so that's more than can be asked for.
+data Pile { load: Load, count: PileSize }
+
+type PileSize = Int where 1 <= it <= 20_000
+type Piles = List<Pile> where it.size <= 4
+
+fn loads_of(piles: [Pile]) -> List<Load> {
+  piles.flat_map(pile => List.filled(pile.count, pile.load))
+}
+
+// The proof about overtones starts from a Voice's ranges, and a stalk outside them would panic.
+fn expect_well_in_range(loads: [Load]) {
+  for plane in Plane.all {
+    voice = voice_of(plane, loads)
+    expect voice[0].level >= 0.29
+    expect voice.all(mode => mode.level.abs() <= 25.0 and 0.19 <= mode.decay <= 1e6)
+  }
+}
+
+test "any piles leave the modes well inside the ranges that are checked" (piles: Piles) {
+  expect_well_in_range(loads_of(piles))
+}
+
+test "so do the greatest piles, and those that resonate with each other" {
+  by_root = Pile { load: hard(500, each(1, 2, 75)), count: each(100, 20_000) }
+  by_tip = Pile {
+    load: Load { grams: 500, softness: each(0, 100), seat: 100 },
+    count: each(1, 200, 20_000),
+  }
+
+  expect_well_in_range(loads_of([by_root, by_tip]))
+}
+
+test "so does a pile on every seat" {
+  count = each(1, 200)
+  step = each(1, 2, 7)
+  piles = List.filled_by(100 / step, at => Pile { load: hard(500, 100 - at * step), count })
+  expect_well_in_range(loads_of(piles))
+}
+
+// The proof is that overtones are turned down far enough, which silence would be too.
+test "an overtone is turned down only as far as it has to be" {
+  lowest = Partial { pitch: 1.0, level: 1.0, decay: 3.0 }
+  expect kept_under(lowest, [
+    Partial { pitch: 3.0, level: 1.0, decay: 1.0 },
+    Partial { pitch: 3.4, level: -0.5, decay: 5.0 },
+    Partial { pitch: 4.0, level: -0.7, decay: 4.0 },
+  ])
+    == [
+      Partial { pitch: 3.0, level: 0.5, decay: 4.0 },
+      Partial { pitch: 3.4, level: -0.25, decay: 5.0 },
+      Partial { pitch: 4.0, level: -0.7, decay: 4.0 },
+    ]
+}
