@@ -43,12 +43,39 @@ pub fn partials(loads: [Load]) -> List<Partial> {
   claim is_permutation(result.map(partial => partial.pitch), sounded_pitches(loads))
   claim is_rising(result.map(partial => partial.pitch))
 
-  note_then_overtones(loads).sorted_by(partial => partial.pitch)
+  // The lowest is the nod's half of the note, and nothing starts out louder.
+  claim result[0].pitch == pitch_of(:nod, loads, 0) and result[0].level > 0.0
+  claim every partial in result { partial.level.abs() <= result[0].level }
+
+  // All but the note are under it, alone and together.
+  claim every partial in result { is_the_note(partial, loads) or is_under(partial, result[0]) }
+  claim if note_then_overtones(loads) returns unsorted {
+    is_permutation(result, unsorted) and are_under(unsorted[2..], result[0])
+  }
+
+  unsorted = note_then_overtones(loads)
+  proof the_nod_is_lowest(loads)
+  prove every partial in unsorted { unsorted[0].pitch <= partial.pitch }
+  prove every partial in unsorted { partial.level.abs() <= unsorted[0].level }
+  by_pitch(unsorted)
+}
+
+fn by_pitch(partials: [Partial]) -> List<Partial> {
+  proved require partials.size > 0, every partial in partials { partials[0].pitch <= partial.pitch }
+
+  claim is_permutation(result, partials)
+  claim is_permutation(result.map(partial => partial.pitch), partials.map(partial => partial.pitch))
+  claim is_rising(result.map(partial => partial.pitch))
+
+  // The sort is stable, so the sway doesn't come first where it ties with the nod.
+  claim identical(result[0], partials[0])
+
+  partials.sorted_by(partial => partial.pitch)
 }
 
 fn note_then_overtones(loads: [Load]) -> List<Partial> {
   claim identical(result.map(partial => partial.pitch), sounded_pitches(loads))
-  claim 0.0 < result[1].level <= result[0].level
+  claim is_audible(result[0]) and 0.0 < result[1].level <= result[0].level
   claim are_under(result[2..], result[0])
 
   nod = voice_of(:nod, loads)
@@ -227,6 +254,10 @@ spec fn sounded_pitches(loads: [Load]) -> [F64] {
   [pitch_of(:nod, loads, 0), pitch_of(:sway, loads, 0)]
     + range_list(1, mode_count).map(mode => pitch_of(:nod, loads, mode))
     + range_list(1, mode_count).map(mode => pitch_of(:sway, loads, mode))
+}
+
+spec fn is_the_note(partial: Partial, loads: [Load]) -> Bool {
+  partial.pitch == pitch_of(:nod, loads, 0) or partial.pitch == pitch_of(:sway, loads, 0)
 }
 
 spec fn is_rising(pitches: [F64]) -> Bool {

@@ -34,6 +34,21 @@ proof fn rounding_keeps_order(low: Rate, high: Rate, bare: Rate) {
   claim (F64(low) / F64(bare)).sqrt() <= (F64(high) / F64(bare)).sqrt() by { cases low == high }
 }
 
+// The nod carries at least as much of each guest as the sway does.
+proof fn the_nod_is_lowest(loads: [Load]) {
+  claim every pitch in sounded_pitches(loads) { pitch_of(:nod, loads, 0) <= pitch }
+
+  prove every mode in 0..mode_count { pitch_of(:nod, loads, 0) <= pitch_of(:nod, loads, mode) } by {
+    heavier_is_never_higher(:nod, loads, :nod, loads, 0, mode)
+  }
+
+  prove every mode in 0..mode_count {
+    pitch_of(:nod, loads, 0) <= pitch_of(:sway, loads, mode)
+  } by {
+    heavier_is_never_higher(:sway, loads, :nod, loads, 0, mode)
+  }
+}
+
 proof fn no_sounded_pitch_rises(before: [Load], after: [Load]) {
   require has_lost_no_weight(before, after)
 
