@@ -46,7 +46,9 @@ fn main() -> u8 {
   }
 
   path: Path? = if options.out is some(out) { out.path() } else { "dinner.wav" }
-  io.save_or_print(path, add => recording.write(dinner, add)) catch e { return report(1, "{e}") }
+  io.save_or_print(path, add => { _ = recording.write(dinner, add) }) catch e {
+    return report(1, "{e}")
+  }
 
   // The list mustn't end up in the sound.
   page = guest_list.text(dinner)

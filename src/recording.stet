@@ -1,35 +1,128 @@
 // Writes the recording a note at a time, so that a long one needs no more memory than a short one.
 import io
-import ./evening { Evening }
-import ./stalk
+import ./evening { Evening, Scene }
+import ./stalk { Load }
+import ./tune { Note }
 import ./twang { sample_rate }
 import ./wav
 
 // Returns none if the evening is too long for a WAV file.
 pub fn length(dinner: Evening) -> wav.SampleCount? {
+  claim if result is some(count) { count == sound_of(dinner).size }
+
   var samples: wav.SampleCount = 0
   for at in 0..dinner.scene_count() {
+    invariant samples == sound_before(dinner, at).size
+
     samples = try wav.SampleCount.of(samples + dinner.scene(at).length())
   }
 
   samples
 }
 
-pub fn write(dinner: Evening, add: fn([u8]) fails io.Error) {
-  add(wav.header(sample_rate, length(dinner) else panic("the caller has checked the length")))
+// All that has been passed to `add` so far. Only proofs keep it.
+pub type Written = ProofOnly<List<u8>>
+
+pub fn write(dinner: Evening, add: fn([u8]) fails io.Error) -> Written {
+  claim if succeeds {
+    result.size >= 44 and result[44..] == wav.bytes_of(sound_of(dinner))
+  }
+
+  claim if succeeds { result.le32(4) is some(size) and size == result.size - 8 }
+  claim if succeeds { result.le32(40) is some(size) and size == result.size - 44 }
+
+  var file: Written = proof_only([])
+  header = wav.header(sample_rate, length(dinner) else panic("the caller has checked the length"))
+  put(header, edit file, add)
   for at in 0..dinner.scene_count() {
+    invariant file == header + wav.bytes_of(sound_before(dinner, at))
+
     scene = dinner.scene(at)
-    write_silence(scene.pause, add)
-    partials = stalk.partials(scene.loads)
-    for note in scene.notes {
-      add(wav.encode(twang.twang(partials, note.hertz(), note.ring)))
-      write_silence(note.silence, add)
-    }
+    write_scene(scene, edit file, add)
+    proof wav.bytes_join(sound_before(dinner, at), sound_in(scene))
+  }
+
+  file
+}
+
+fn write_scene(scene: Scene, edit file: Written, add: fn([u8]) fails io.Error) {
+  claim if succeeds { file == old file + wav.bytes_of(sound_in(scene)) }
+
+  write_silence(scene.pause, edit file, add)
+  partials = stalk.partials(scene.loads)
+  for at, note in scene.notes {
+    invariant file
+      == old file + wav.bytes_of(silence(scene.pause) + playing(scene.loads, scene.notes[..at]))
+
+    ring = twang.twang(partials, note.hertz(), note.ring)
+    put(wav.encode(ring), edit file, add)
+    write_silence(note.silence, edit file, add)
+
+    spec earlier = silence(scene.pause) + playing(scene.loads, scene.notes[..at])
+    prove ring == ring_of(scene.loads, note)
+    prove silence(scene.pause) + playing(scene.loads, scene.notes[..at + 1])
+      == earlier + ring + silence(note.silence)
+    proof wav.bytes_join(earlier, ring)
+    proof wav.bytes_join(earlier + ring, silence(note.silence))
   }
 }
 
-fn write_silence(samples: Size, add: fn([u8]) fails io.Error) {
-  for start in 0..samples by sample_rate {
-    add(wav.encode(List.filled(min(sample_rate, samples - start), i16(0))))
+fn write_silence(samples: Size, edit file: Written, add: fn([u8]) fails io.Error) {
+  claim if succeeds { file == old file + wav.bytes_of(silence(samples)) }
+
+  var left = samples
+  while left > 0 {
+    invariant 0 <= left <= samples and file == old file + wav.bytes_of(silence(samples - left))
+
+    piece = min(left, sample_rate)
+    prove silence(samples - left + piece) == silence(samples - left) + silence(piece)
+    zeros = List.filled(piece, i16(0))
+    prove zeros == silence(piece)
+    put(wav.encode(zeros), edit file, add)
+    proof wav.bytes_join(silence(samples - left), zeros)
+    left -= piece
   }
 }
+
+// Nothing else may call `add`, since the claims wouldn't see it.
+fn put(bytes: [u8], edit file: Written, add: fn([u8]) fails io.Error) {
+  add(bytes)
+  file = proof_only(file + bytes)
+}
+
+// Every sample of the recording. A call that panics writes no file, so what these functions say of
+// one doesn't matter.
+pub spec fn sound_of(dinner: Evening) -> [i16] { sound_before(dinner, 1 + 2 * dinner.guests.size) }
+
+spec fn sound_before(dinner: Evening, scenes: Int) -> [i16] {
+  if scenes <= 0 or scenes > 1 + 2 * dinner.guests.size { return [] }
+  if dinner.scene(scenes - 1) returns scene {
+    return sound_before(dinner, scenes - 1) + sound_in(scene)
+  }
+
+  []
+}
+
+spec fn sound_in(scene: Scene) -> [i16] { silence(scene.pause) + playing(scene.loads, scene.notes) }
+
+spec fn playing(loads: [Load], notes: [Note]) -> [i16] {
+  claim result.size == notes.sum(note => note.ring + note.silence)
+
+  last = notes.last() else return []
+  playing(loads, notes[..notes.size - 1]) + ring_of(loads, last) + silence(last.silence)
+}
+
+spec fn ring_of(loads: [Load], note: Note) -> [i16] {
+  opaque
+
+  claim result.size == note.ring
+
+  if stalk.partials(loads) returns partials
+      and twang.twang(partials, note.hertz(), note.ring) returns samples {
+    return samples
+  }
+
+  silence(note.ring)
+}
+
+spec fn silence(samples: Int) -> [i16] { range_list(0, samples).map(_ => i16(0)) }

@@ -6,6 +6,10 @@ pub const max_samples = ((1 << 32) - 1 - 36) / 2
 pub type SampleCount = Int where 0 <= it <= max_samples
 
 pub fn header(sample_rate: u16, sample_count: SampleCount) -> List<u8> {
+  claim result.size == 44
+  claim result.le32(4) is some(size) and size == 36 + 2 * sample_count
+  claim result.le32(40) is some(size) and size == 2 * sample_count
+
   var bytes = copy "RIFF".bytes
   bytes.put_le32(u32(36 + 2 * sample_count))
   bytes.extend("WAVEfmt ")
@@ -21,9 +25,47 @@ pub fn header(sample_rate: u16, sample_count: SampleCount) -> List<u8> {
   bytes
 }
 
+pub spec fn bytes_of(samples: [i16]) -> [u8] {
+  opaque
+
+  claim result.size == 2 * samples.size
+
+  range_list(0, 2 * samples.size).map(at => byte_of(samples[at / 2], at % 2 == 1))
+}
+
+spec fn byte_of(sample: Int, is_high: Bool) -> u8 {
+  u8((if is_high { sample.floor_div(256) } else { sample }).floor_mod(256))
+}
+
+pub proof fn bytes_join(first: [i16], second: [i16]) {
+  claim bytes_of(first + second) == bytes_of(first) + bytes_of(second)
+}
+
+// What a player reads at a position: two bytes, the low one first, in two's complement.
+pub spec fn sample_at(bytes: [u8], at: Int) -> Int {
+  require 0 <= at, 2 * at + 1 < bytes.size
+
+  high = Int(bytes[2 * at + 1])
+  Int(bytes[2 * at]) + 256 * if high < 128 { high } else { high - 256 }
+}
+
+// No sample wraps around on its way into the file.
+pub proof fn samples_read_back(samples: [i16], at: Size) {
+  require at < samples.size
+
+  claim sample_at(bytes_of(samples), at) == samples[at]
+}
+
 pub fn encode(samples: [i16]) -> List<u8> {
+  claim result == bytes_of(samples)
+
   var bytes = List<u8>()
-  for sample in samples { bytes.put_le16(u16.wrap(sample)) }
+  for at, sample in samples {
+    invariant bytes == bytes_of(samples[..at])
+
+    bytes.put_le16(u16.wrap(sample))
+  }
+
   bytes
 }
 

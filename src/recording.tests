@@ -1,0 +1,36 @@
+import ./guest { Guest }
+
+type Brief = Int where 0 <= it <= 300
+type Key = Int where 24 <= it <= 95
+type FewLoads = List<Load> where it.size <= 3
+type FewNotes = List<(Key, Brief, Brief)> where 1 <= it.size <= 3
+
+fn file_of(dinner: Evening) -> List<u8> {
+  var file = List<u8>()
+  _ = write(dinner, bytes => file.extend(bytes))
+  file
+}
+
+// The proofs see only what goes through `put`. This sees all that `add` is given.
+test "the file is the header, and then each scene's pause and notes" (
+  loads: FewLoads,
+  notes: FewNotes,
+) {
+  dinner = Evening {
+    guests: loads.map(load => Guest { name: "Maud", excuse: "family", load }),
+    call: notes.map(((key, ring, silence)) => Note { key, ring, silence }),
+  }
+
+  var samples = List<i16>()
+  for at in 0..dinner.scene_count() {
+    scene = dinner.scene(at)
+    samples.grow_by(scene.pause, 0)
+    partials = stalk.partials(scene.loads)
+    for note in scene.notes {
+      samples.extend(twang.twang(partials, note.hertz(), note.ring))
+      samples.grow_by(note.silence, 0)
+    }
+  }
+
+  expect file_of(dinner) == wav.header(44_100, samples.size) + wav.encode(samples)
+}
