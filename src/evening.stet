@@ -22,9 +22,11 @@ pub fn Evening.scene_count(self) -> Int { 1 + 2 * @guests.size }
 pub fn Evening.scene(self, at: Size) -> Scene {
   require at < @scene_count()
 
+  claim never panics
+
   // It opens and closes with the whole tune on a bare stalk.
   claim if at == 0 or at == 2 * @guests.size { result.loads.is_empty() and result.notes == @call }
-  claim if at == 0 { result.event is :opening }
+  claim if at == 0 { result.event is :opening and result.pause == sample_rate / 5 }
 
   // Each guest joins those who came before, and gets a pause of 0.55 to 1.6 s and the whole tune.
   claim if 1 <= at <= @guests.size {
@@ -101,4 +103,11 @@ pub proof fn a_heavier_guest_gets_no_shorter_pause(dinner: Evening, light: Size,
   require dinner.guests[light].load.grams <= dinner.guests[heavy].load.grams
 
   claim dinner.scene(1 + light).pause <= dinner.scene(1 + heavy).pause
+}
+
+pub proof fn only_the_loads_set_a_scene(one: Evening, other: Evening, at: Size) {
+  require one.call == other.call, at < one.scene_count()
+  require one.guests.map(guest => guest.load) == other.guests.map(guest => guest.load)
+
+  claim one.scene(at) == other.scene(at)
 }

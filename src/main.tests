@@ -1,5 +1,6 @@
 // These tests run the real main on a simulated machine.
 import server/scenarios { CommandResult, read_file_bytes, run_command }
+import ./stalk { Load }
 
 fn with_tool(scene: fn()) { scenarios.run(main, autostart: false, scene) }
 
@@ -54,6 +55,19 @@ test "when all have left, the opening returns exactly" with scenarios {
     opening = file[44 + 2 * 8820..][..2 * (3 * 4410 + 44_100)]
     expect opening.count(byte => byte != 0) > 90_000
     expect file.ends_with(opening)
+  })
+}
+
+type FewLoads = List<Load> where 1 <= it.size <= 4
+
+// The proof stops at the function that writes the file, so this goes through the whole command.
+test "whoever came, the saved file ends with the opening" (loads: FewLoads) with scenarios {
+  guests = loads.map(load => "-g Maud@{load.seat},weight={load.grams},softness={load.softness}")
+  with_tool(() => {
+    file = recording_of("--tune A2 --tempo 1000 {guests.join(" ")}")
+    opening = file[44 + 2 * 8820..][..2 * (2646 + 44_100)]
+    expect opening.count(byte => byte != 0) > 85_000
+    expect file.size > 3 * opening.size and file.ends_with(opening)
   })
 }
 

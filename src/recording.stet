@@ -1,4 +1,6 @@
 // Writes the recording a note at a time, so that a long one needs no more memory than a short one.
+part recording_proof
+
 import io
 import ./evening { Evening, Scene }
 import ./stalk { Load }
@@ -24,12 +26,19 @@ pub fn length(dinner: Evening) -> wav.SampleCount? {
 pub type Written = ProofOnly<List<u8>>
 
 pub fn write(dinner: Evening, add: fn([u8]) fails io.Error) -> Written {
+  // The file is a header with two true sizes, and then the evening's sound.
   claim if succeeds {
     result.size >= 44 and result[44..] == wav.bytes_of(sound_of(dinner))
   }
 
   claim if succeeds { result.le32(4) is some(size) and size == result.size - 8 }
   claim if succeeds { result.le32(40) is some(size) and size == result.size - 44 }
+
+  // When all have left, the opening returns byte for byte.
+  claim if succeeds { opens_and_closes_alike(result[44..], dinner) }
+
+  // Nothing clips.
+  claim if succeeds { has_headroom(result[44..]) }
 
   var file: Written = proof_only([])
   header = wav.header(sample_rate, length(dinner) else panic("the caller has checked the length"))
@@ -42,6 +51,8 @@ pub fn write(dinner: Evening, add: fn([u8]) fails io.Error) -> Written {
     proof wav.bytes_join(sound_before(dinner, at), sound_in(scene))
   }
 
+  proof the_opening_returns(dinner)
+  proof nothing_clips(dinner)
   file
 }
 
@@ -90,23 +101,37 @@ fn put(bytes: [u8], edit file: Written, add: fn([u8]) fails io.Error) {
   file = proof_only(file + bytes)
 }
 
+// After a fifth of a second comes the whole tune on a bare stalk, and the same bytes end the file.
+spec fn opens_and_closes_alike(data: [u8], dinner: Evening) -> Bool {
+  opaque
+
+  opening = wav.bytes_of(playing([], dinner.call))
+  start = 2 * sample_rate / 5
+  start <= data.size and data[start..].starts_with(opening) and data.ends_with(opening)
+}
+
+spec fn has_headroom(data: [u8]) -> Bool {
+  opaque
+
+  every at in 0..data.size / 2 { wav.sample_at(data, at).abs() <= 29_000 }
+}
+
 // Every sample of the recording. A call that panics writes no file, so what these functions say of
 // one doesn't matter.
 pub spec fn sound_of(dinner: Evening) -> [i16] { sound_before(dinner, 1 + 2 * dinner.guests.size) }
 
 spec fn sound_before(dinner: Evening, scenes: Int) -> [i16] {
-  if scenes <= 0 or scenes > 1 + 2 * dinner.guests.size { return [] }
-  if dinner.scene(scenes - 1) returns scene {
-    return sound_before(dinner, scenes - 1) + sound_in(scene)
-  }
+  claim is_within_peak(result)
 
-  []
+  if scenes <= 0 or scenes > 1 + 2 * dinner.guests.size { return [] }
+  sound_before(dinner, scenes - 1) + sound_in(dinner.scene(scenes - 1))
 }
 
 spec fn sound_in(scene: Scene) -> [i16] { silence(scene.pause) + playing(scene.loads, scene.notes) }
 
 spec fn playing(loads: [Load], notes: [Note]) -> [i16] {
   claim result.size == notes.sum(note => note.ring + note.silence)
+  claim is_within_peak(result)
 
   last = notes.last() else return []
   playing(loads, notes[..notes.size - 1]) + ring_of(loads, last) + silence(last.silence)
@@ -115,7 +140,7 @@ spec fn playing(loads: [Load], notes: [Note]) -> [i16] {
 spec fn ring_of(loads: [Load], note: Note) -> [i16] {
   opaque
 
-  claim result.size == note.ring
+  claim result.size == note.ring and is_within_peak(result)
 
   if stalk.partials(loads) returns partials
       and twang.twang(partials, note.hertz(), note.ring) returns samples {
@@ -125,4 +150,18 @@ spec fn ring_of(loads: [Load], note: Note) -> [i16] {
   silence(note.ring)
 }
 
+spec fn is_within_peak(samples: [i16]) -> Bool {
+  every sample in samples { -twang.peak_level <= sample <= twang.peak_level }
+}
+
 spec fn silence(samples: Int) -> [i16] { range_list(0, samples).map(_ => i16(0)) }
+
+// The sound depends on the tune and on each guest's weight, softness and seat, and on nothing else.
+pub proof fn only_the_loads_are_heard(one: Evening, other: Evening) {
+  require one.call == other.call
+  require one.guests.map(guest => guest.load) == other.guests.map(guest => guest.load)
+
+  claim sound_of(one) == sound_of(other)
+
+  scenes_sound_alike(one, other, 1 + 2 * one.guests.size)
+}

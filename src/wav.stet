@@ -50,8 +50,8 @@ pub spec fn sample_at(bytes: [u8], at: Int) -> Int {
 }
 
 // No sample wraps around on its way into the file.
-pub proof fn samples_read_back(samples: [i16], at: Size) {
-  require at < samples.size
+pub proof fn samples_read_back(samples: [i16], at: Int) {
+  require 0 <= at < samples.size
 
   claim sample_at(bytes_of(samples), at) == samples[at]
 }

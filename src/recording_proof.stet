@@ -1,0 +1,49 @@
+// The proofs of what the file's sound is like, given the scenes that it's made of.
+part of recording
+
+proof fn the_opening_returns(dinner: Evening) {
+  claim opens_and_closes_alike(wav.bytes_of(sound_of(dinner)), dinner)
+
+  last = 2 * dinner.guests.size
+  opening = playing([], dinner.call)
+  prove sound_before(dinner, 1) == silence(sample_rate / 5) + opening
+  sound_only_grows(dinner, 1, last + 1)
+  rest = sound_of(dinner)[sound_before(dinner, 1).size..]
+  prove sound_of(dinner) == silence(sample_rate / 5) + opening + rest
+  wav.bytes_join(silence(sample_rate / 5), opening)
+  wav.bytes_join(silence(sample_rate / 5) + opening, rest)
+
+  earlier = sound_before(dinner, last) + silence(dinner.scene(last).pause)
+  prove sound_of(dinner) == earlier + opening
+  wav.bytes_join(earlier, opening)
+}
+
+proof fn sound_only_grows(dinner: Evening, few: Int, many: Int) {
+  require 0 <= few <= many <= 1 + 2 * dinner.guests.size
+
+  claim sound_before(dinner, few).is_prefix_of(sound_before(dinner, many))
+  decreases many
+
+  if few < many { sound_only_grows(dinner, few, many - 1) }
+}
+
+proof fn nothing_clips(dinner: Evening) {
+  claim has_headroom(wav.bytes_of(sound_of(dinner)))
+
+  sound = sound_of(dinner)
+  prove every at in 0..sound.size { wav.sample_at(wav.bytes_of(sound), at) == sound[at] } by {
+    wav.samples_read_back(sound, at)
+  }
+}
+
+proof fn scenes_sound_alike(one: Evening, other: Evening, scenes: Int) {
+  require one.call == other.call, 0 <= scenes <= 1 + 2 * one.guests.size
+  require one.guests.map(guest => guest.load) == other.guests.map(guest => guest.load)
+
+  claim sound_before(one, scenes) == sound_before(other, scenes)
+
+  if scenes > 0 {
+    scenes_sound_alike(one, other, scenes - 1)
+    evening.only_the_loads_set_a_scene(one, other, scenes - 1)
+  }
+}
