@@ -170,3 +170,10 @@ test "an overtone is turned down only as far as it has to be" {
       Partial { pitch: 4.0, level: -0.7, decay: 4.0 },
     ]
 }
+
+// The proofs let the note's higher half off the overtones' limits, since it's so near the lower.
+test "the note's pair are within two and a half semitones" (piles: Piles) {
+  [nod, sway] = Plane.all.map(plane => partials_in(plane, loads_of(piles), 1)[0].pitch)
+    else panic("there are two planes")
+  expect nod <= sway <= nod * (2.5 / 12.0).exp2()
+}

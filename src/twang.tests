@@ -26,6 +26,45 @@ test "the blocks follow the plain formula" {
 
 test "a partial that's too high to record is left out" {
   expect twang([pure(1.0), pure(30.0)], 1000.0, 2000) == twang([pure(1.0)], 1000.0, 2000)
+  expect twang([pure(1.0), pure(18.1)], 1000.0, 2000) == twang([pure(1.0)], 1000.0, 2000)
+  expect twang([pure(1.0), pure(17.9)], 1000.0, 2000) != twang([pure(1.0)], 1000.0, 2000)
+}
+
+fn settled_seconds(at: Int) -> F64 {
+  F64(at) / 44100.0 + 0.00075 * (1.0 - (-40.0 * F64(at) / 44100.0).exp())
+}
+
+// The sharp start settles in straight lines, one for each block.
+fn plain_clock(at: Int) -> F64 {
+  start = at - at % block_size
+  from = settled_seconds(start)
+  to = settled_seconds(start + block_size)
+  from + (to - from) * F64(at % block_size) / F64(block_size)
+}
+
+// One sample of a twang, before its level is set, with a sine and an exponential for each partial.
+fn plain_sample(partials: [Partial], hertz: F64, at: Int, length: Int) -> F64 {
+  time = F64(at) / 44100.0
+  clock = plain_clock(at)
+  pull = partials.filter(partial => partial.pitch * hertz < 18_000.0).sum(partial => {
+    partial.level * (-partial.decay * time).exp() * (tau * hertz * partial.pitch * clock).cos()
+  })
+
+  rise = min(F64(at) / 88.0, 1.0)
+  fall = min(F64(length - 1 - at) / F64(length / 8), 1.0)
+  pull * (pi / 2.0 * rise).sin().powi(2) * (pi / 2.0 * fall).sin().powi(2)
+}
+
+type Hertz = Int where 32 <= it <= 1976  // From C1 to B6.
+
+// The proofs about pitch end at the partials, so this checks that they're all that's played.
+test "a twang is the plain sum of the stalk's partials" (loads: List<Load>, hertz: Hertz) {
+  partials = stalk.partials(loads)
+  plain = List.filled_by(6000, at => plain_sample(partials, F64(hertz), at, 6000))
+  peak = plain.map(value => value.abs()).max() else panic("there are samples")
+  for at, sample in twang(partials, F64(hertz), 6000) {
+    expect F64(sample).is_near(29_000.0 * plain[at] / peak, 1.2)  // A sample is rounded toward 0.
+  }
 }
 
 test "silence stays silent" {
@@ -101,4 +140,18 @@ test "an overtone's pair, which ring as one, don't shout down a note whose pair 
 
 test "an overtone doesn't take over in the long dip of a slow beat" {
   expect_note_is_strongest([hard(each(70, 160), each(1..=8))])
+}
+
+type PileSize = Int where 1 <= it <= 400
+type Piles = List<(Load, PileSize)> where it.size <= 3
+
+// Drawn loads seldom share a seat, and so never get as heavy as a crowd can.
+test "nor do piles of guests make an overtone stronger than the note" (piles: Piles) {
+  expect_note_is_strongest(piles.flat_map(((load, count)) => List.filled(count, load)))
+}
+
+test "nor does a pile by the root that resonates with a guest at the tip" {
+  expect_note_is_strongest(
+    List.filled(each(20, 60, 80, 100, 120, 160), hard(500, 1)) + [hard(each(100, 500), 100)]
+  )
 }
