@@ -34,8 +34,36 @@ test "no text makes the reader panic" (text: Text) {
 }
 
 test "a seed invites three to five different guests" (seed: Int) {
-  names = invite(seed).map(guest => guest.name)
+  guests = invite(seed)
+  names = guests.map(guest => guest.name)
   expect 3 <= names.size <= 5 and Set.of(names).size == names.size
+
+  // They come from mildest to worst, and are near their own weights.
+  kinds = names.map(name => Species.from_name(name.replace(" ", "_")) else panic("it's known"))
+  effects = kinds.map(species => species.effect.name).join(" ")
+  expect [
+    "sour gong thud",
+    "sour sour gong thud",
+    "sour gong gong thud",
+    "sour sour gong gong thud",
+  ].has(effects)
+  for at, guest in guests {
+    expect 3 * kinds[at].grams / 4 <= guest.load.grams <= 5 * kinds[at].grams / 4
+    expect guest.load.softness == kinds[at].softness
+  }
+}
+
+test "each invited guest can be heard to arrive" (seed: Int) {
+  loads = invite(seed).map(guest => guest.load)
+  flat =
+    List.filled_by(loads.size + 1, count => timbre.of(stalk.partials(loads[..count])).cents_flat)
+  for at in 0..loads.size { expect flat[at + 1] > flat[at] + 10.0 }
+}
+
+// Someone may have kept a seed that they liked.
+test "a seed invites the guests that it always has" {
+  expect invite(7).map(one => "{one.name} {one.load.grams} g at {one.load.seat}")
+    == ["barnacle 2 g at 78", "sea spider 3 g at 76", "urchin 71 g at 90", "hagfish 103 g at 36"]
 }
 
 test "every species gets invited by some seed" {

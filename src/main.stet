@@ -27,7 +27,8 @@ fn report(exit_code: u8, message: Str) -> u8 {
   io.report(exit_code, "anglerfish: {system.unquoted_line(message)}")
 }
 
-fn guests_of(options: Options) -> List<Guest> {
+// It can't read a clock or a fresh random number, so the same options bring the same guests.
+fn guests_of(options: Options) -> List<Guest> uses nothing {
   if options.seed is some(seed) { return guest.invite(seed) }
   if options.guests.is_empty() { return guest.regulars() }
   options.guests.map(text => guest.parse(text))

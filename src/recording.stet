@@ -25,7 +25,7 @@ pub fn length(dinner: Evening) -> wav.SampleCount? {
 // All that has been passed to `add` so far. Only proofs keep it.
 pub type Written = ProofOnly<List<u8>>
 
-pub fn write(dinner: Evening, add: fn([u8]) fails io.Error) -> Written {
+pub fn write(dinner: Evening, add: fn([u8]) fails io.Error) -> Written uses nothing {
   // The file is a header with two true sizes, and then the evening's sound.
   claim if succeeds {
     result.size >= 44 and result[44..] == wav.bytes_of(sound_of(dinner))

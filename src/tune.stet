@@ -28,7 +28,7 @@ const last_ring = sample_rate
 const longest_ring = 30 * sample_rate
 
 // A `-` prolongs whatever came before it, and a `.` is a rest.
-pub fn parse(text: Str, tempo: Tempo) -> Tune {
+pub fn parse(text: Str, tempo: Tempo) -> Tune uses nothing {
   beat = 60 * sample_rate / tempo
   var notes = List<Note>()
   for word in text.words() {

@@ -71,4 +71,17 @@ pub fn encode(samples: [i16]) -> List<u8> {
 
 expect encode([1, -2, 29_000]) == [0x01, 0x00, 0xfe, 0xff, 0x48, 0x71]
 expect header(44_100, 3).size == 44
+
+expect header(44_100, 3) == concat([
+  "RIFF",
+  [42, 0, 0, 0],
+  "WAVEfmt ",
+  [16, 0, 0, 0, 1, 0, 1, 0],
+  [0x44, 0xac, 0, 0],
+  [0x88, 0x58, 1, 0],
+  [2, 0, 16, 0],
+  "data",
+  [6, 0, 0, 0],
+])
+
 expect header(44_100, max_samples).le32(4) == 0xffff_fffe
