@@ -1,6 +1,4 @@
 // The printed guest list, which follows the recording scene by scene.
-part guest_list_proof
-
 import ./evening { Evening, Scene }
 import ./guest { Guest }
 import ./stalk { Load, joint_count }
@@ -19,9 +17,7 @@ pub fn text(dinner: Evening) -> Text {
     }
 
     scene = dinner.scene(at)
-    entry = entry_of(scene, dinner.guests, elapsed)
-    proof nobody_is_struck_off(page.bytes, entry.bytes, dinner.guests)
-    page.add(entry)
+    page.add(entry_of(scene, dinner.guests, elapsed))
     elapsed += scene.length()
   }
 
@@ -36,12 +32,7 @@ fn entry_of(scene: Scene, guests: [Guest], elapsed: Int) -> Text {
   time = "\n{clock(elapsed).pad_start(5)}  "
   lines = lines_of(scene, guests).join("\n       ")
   prove if scene.event is :arrival(who) { lines.bytes.starts_with(notice_of(guests[who])) }
-  entry = "{time}{lines}\n"
-  prove if scene.event is :arrival(who) {
-    appears_at(entry.bytes, notice_of(guests[who]), time.size)
-  }
-
-  entry
+  "{time}{lines}\n"
 }
 
 fn lines_of(scene: Scene, guests: [Guest]) -> List<Text> {
@@ -122,4 +113,12 @@ spec fn notice_of(guest: Guest) -> [u8] {
 spec fn lists_as_inedible(page: [u8], guest: Guest) -> Bool {
   opaque
   page.contains(notice_of(guest))
+}
+
+proof fn nobody_is_struck_off(page: [u8], more: [u8], guests: [Guest]) {
+  claim every guest in guests {
+    if lists_as_inedible(page, guest) or lists_as_inedible(more, guest) {
+      lists_as_inedible(page + more, guest)
+    }
+  }
 }

@@ -78,15 +78,13 @@ proof fn more_neighbors_turn_it_lower(level: F64, band: F64, together: F64, limi
 
   claim (level * share_of(together, limit)).abs() <= (level * share_of(band, limit)).abs()
 
-  prove 0.0 <= share_of(together, limit) <= share_of(band, limit) <= 1.0
-
   smaller_share_is_quieter(level, share_of(together, limit), share_of(band, limit))
 }
 
 proof fn smaller_share_is_quieter(level: F64, small: F64, large: F64) {
   require level.abs() <= 1e5, 0.0 <= small <= large <= 1.0
 
-  claim (level * small).abs() <= (level * large).abs() by { cases level >= 0.0 }
+  claim (level * small).abs() <= (level * large).abs()
 }
 
 proof fn band_is_scaled(raw: [Partial], kept: [Partial], base: F64, share: F64) {

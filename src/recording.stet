@@ -14,8 +14,6 @@ pub fn length(dinner: Evening) -> wav.SampleCount? {
 
   var samples: wav.SampleCount = 0
   for at in 0..dinner.scene_count() {
-    invariant samples == sound_before(dinner, at).size
-
     samples = try wav.SampleCount.of(samples + dinner.scene(at).length())
   }
 
@@ -71,9 +69,6 @@ fn write_scene(scene: Scene, edit file: Written, add: fn([u8]) fails io.Error) {
 
     spec earlier = silence(scene.pause) + playing(scene.loads, scene.notes[..at])
     prove ring == ring_of(scene.loads, note)
-    prove silence(scene.pause) + playing(scene.loads, scene.notes[..at + 1])
-      == earlier + ring + silence(note.silence)
-    proof wav.bytes_join(earlier, ring)
     proof wav.bytes_join(earlier + ring, silence(note.silence))
   }
 }
@@ -86,9 +81,7 @@ fn write_silence(samples: Size, edit file: Written, add: fn([u8]) fails io.Error
     invariant 0 <= left <= samples and file == old file + wav.bytes_of(silence(samples - left))
 
     piece = min(left, sample_rate)
-    prove silence(samples - left + piece) == silence(samples - left) + silence(piece)
     zeros = List.filled(piece, i16(0))
-    prove zeros == silence(piece)
     put(wav.encode(zeros), edit file, add)
     proof wav.bytes_join(silence(samples - left), zeros)
     left -= piece

@@ -9,8 +9,6 @@ proof fn the_opening_returns(dinner: Evening) {
   prove sound_before(dinner, 1) == silence(sample_rate / 5) + opening
   sound_only_grows(dinner, 1, last + 1)
   rest = sound_of(dinner)[sound_before(dinner, 1).size..]
-  prove sound_of(dinner) == silence(sample_rate / 5) + opening + rest
-  wav.bytes_join(silence(sample_rate / 5), opening)
   wav.bytes_join(silence(sample_rate / 5) + opening, rest)
 
   earlier = sound_before(dinner, last) + silence(dinner.scene(last).pause)
@@ -27,14 +25,7 @@ proof fn sound_only_grows(dinner: Evening, few: Int, many: Int) {
   if few < many { sound_only_grows(dinner, few, many - 1) }
 }
 
-proof fn nothing_clips(dinner: Evening) {
-  claim has_headroom(wav.bytes_of(sound_of(dinner)))
-
-  sound = sound_of(dinner)
-  prove every at in 0..sound.size { wav.sample_at(wav.bytes_of(sound), at) == sound[at] } by {
-    wav.samples_read_back(sound, at)
-  }
-}
+proof fn nothing_clips(dinner: Evening) { claim has_headroom(wav.bytes_of(sound_of(dinner))) }
 
 proof fn scenes_sound_alike(one: Evening, other: Evening, scenes: Int) {
   require one.call == other.call, 0 <= scenes <= 1 + 2 * one.guests.size

@@ -31,7 +31,7 @@ proof fn heavier_is_never_higher(
 proof fn rounding_keeps_order(low: Rate, high: Rate, bare: Rate) {
   require 1 <= low <= high <= 2 * resonance.one, 1 <= bare
 
-  claim (F64(low) / F64(bare)).sqrt() <= (F64(high) / F64(bare)).sqrt() by { cases low == high }
+  claim (F64(low) / F64(bare)).sqrt() <= (F64(high) / F64(bare)).sqrt()
 }
 
 // The nod carries at least as much of each guest as the sway does.
@@ -82,8 +82,10 @@ proof fn sorting_keeps_order(low: [F64], high: [F64], sorted_low: [F64], sorted_
 
   prove every at in 0..low.size { sorted_low[at] <= sorted_high[at] } by {
     more_are_under(low, high, sorted_high[at])
-    place_is_count(sorted_low, at, sorted_high[at])
+
+    // More than `at` of the high ones are at or under this pitch, so the low one at `at` is too.
     place_is_count(sorted_high, at, sorted_high[at])
+    place_is_count(sorted_low, at, sorted_high[at])
   }
 }
 
