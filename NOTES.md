@@ -22,7 +22,7 @@
 
 ## Other rules
 - Guests stay until the last has come, and then leave in the order that they came.
-- The pause after an arrival is longer for a heavier guest, from 0.55 s to 1.6 s.
+- The pause after an arrival grows with the guest's weight, in steps, from 0.55 s to 1.6 s.
 - After each departure but the last, she tries only the tune's first note.
 - There's one stalk, so each note stops the one before it.
 - A tune has to begin with a note. Its last note, or the rest after it, lasts a second longer.

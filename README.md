@@ -40,25 +40,44 @@ The lowest of those pairs is the note. Its overtones are held under it, so that 
 follow: whoever is aboard, they start out weaker and die away sooner.
 
 ## What's proved, and what's tested
-Proved, for every input:
-- Added weight raises none of the stalk's modes, in either plane, at any seat and whoever is there
-  already. That includes the solver's rounding. Turning the modes into sound is only tested.
-- No sample of a twang is beyond 29,000 of 32,767, and the step that sets its level scales the whole
-  wave by one factor, so it clips nothing.
-- The first and last scenes are the whole tune on a bare stalk. Each arrival adds that guest to those
-  before, and gets a pause of at least half a second and the whole tune. Writing the scenes to the
-  file is only tested.
+Proved, for every input on which the program doesn't stop with a panic:
+- **Added weight raises no partial.** In the sorted list that a twang is made from, none is higher
+  than it was, at any seat and whoever is there already. That includes all rounding. Turning the
+  partials into samples is only tested.
+- **Overtones stay under the note.** No partial starts out louder than the lowest. Each overtone
+  starts at no more than 3/4 of its level, even counting all the overtones up to 2.5 semitones above
+  it, and decays at least 4/3 as fast. The note's own higher half may outlast the lower.
+- **The opening returns exactly.** Whoever came, the file begins with a short pause and the whole
+  tune on a bare stalk, and ends with the same bytes.
+- **Nothing clips.** No sample in the file is beyond 29,000 of 32,767, and the step that sets a
+  twang's level scales the whole wave by one factor.
+- **The file holds the evening:** a header whose sizes are true, and then each scene's pause and
+  twangs. Its sound depends only on the tune, and on the guests' weights, softnesses and seats.
+- **Who is aboard.** Each arrival adds just that guest, and gets a pause of 0.55 to 1.6 s and the
+  whole tune. Each departure takes away just the guest who came earliest, and it ends when all have
+  gone.
+- **Every guest is listed as inedible,** with its name, weight, softness, seat and excuse.
+
+The proofs about the file are about the bytes that src/recording.stet passes through its `put`, and
+the one about the list is about its text. That exactly those are saved and printed is only tested.
+
+The compiler also checks that no clock or fresh random number is used to read the tune, pick the
+guests or make the sound.
 
 Only tested:
 - The modes are the right ones. They're compared with a textbook formula, and with a chain that's
   moved step by step by Newton's law.
-- The opening returns byte for byte, and the same command makes the same file.
-- A guest's weight, softness and seat change the sound, and its name doesn't.
-- The bare stalk is in tune, and the sour note, the gong and the thud measure as such in the WAV file.
+- A twang is the sum of its partials. It's compared with a plain sum of sines, for drawn guests.
 - The note is the strongest tone, except in the brief dips of its beat, so added weight doesn't raise
   the pitch that you hear. That's measured in the first three seconds of the samples, for drawn
-  guests, with the note at 220 Hz. Beyond those, the test is that no overtone decays more slowly than
-  the lowest partial.
-- Reading tunes and guests, the seed's choices, and the guest list.
+  guests and piles of them, with the note at 220 Hz.
+- The note's pair are within 2.5 semitones, and overtones are turned down, not silenced.
+- The bare stalk is in tune, and the sour note, the gong and the thud measure as such in the WAV file.
+- A guest's weight, softness and seat do change the sound, and the same command makes the same file.
+- Reading tunes and guests, the seed's choices, the rest of the header, and the rest of the guest
+  list, such as its order and its times.
 
-Checked as it runs: the recording fits in a WAV file, which holds about 13 hours.
+Checked as it runs:
+- The recording fits in a WAV file, which holds about 13 hours.
+- Each mode's pitch, level and decay are within wide ranges, which the proof about overtones starts
+  from. If one weren't, the program would panic. Tests with the greatest piles stay well inside them.
