@@ -27,8 +27,9 @@ Build it with `stet release -o out/anglerfish`. Her voice is deep, so use headph
   |-|-|-|
   | limpet, barnacle, brittle-star, sea-spider | crab, giant-isopod, iron-snail, urchin | sea-cucumber, sea-pig, hagfish, sponge |
 
-- **The output** replaces any file of that name. With `-o -` the sound goes to standard output, and
-  the list to standard error. It exits with 2 for a mistake in the options, and 1 if it can't write.
+- **The output** replaces any file of that name. With `-o -` the sound goes to standard output.
+  Whenever it does, by any name, the list goes to standard error. It exits with 2 for a mistake in
+  the options, and 1 if it can't write.
 
 ## The stalk
 It's a chain of a hundred one-gram joints, which she tenses for each note (src/stalk.stet). Each

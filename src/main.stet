@@ -34,6 +34,12 @@ fn guests_of(options: Options) -> List<Guest> uses nothing {
   options.guests.map(text => guest.parse(text))
 }
 
+// Standard output goes by many names: /dev/stdout, a link to that, or the file after a `>`.
+fn is_stdout(path: Path?) -> Bool {
+  named = path else return true
+  io.is_same_file(named, "/dev/stdout")
+}
+
 fn main() -> u8 {
   options = cli.read<Options>("anglerfish") catch e { return cli.report(e) }
   call = tune.parse(options.tune else tune.dinner_call, options.tempo) catch e {
@@ -47,13 +53,16 @@ fn main() -> u8 {
   }
 
   path: Path? = if options.out is some(out) { out.path() } else { "dinner.wav" }
+
+  // This has to be asked first, since a save puts a new file in the old one's place.
+  sound_takes_stdout = is_stdout(path) catch e { return report(1, "{e}") }
   io.save_or_print(path, add => { _ = recording.write(dinner, add) }) catch e {
     return report(1, "{e}")
   }
 
   // The list mustn't end up in the sound.
   page = guest_list.text(dinner)
-  if path is none {
+  if sound_takes_stdout {
     io.print_error(page.trim_end())
   } else {
     io.write_stdout(page) catch e { return report(1, "the guest list was lost: {e}") }
