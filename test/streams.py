@@ -46,3 +46,10 @@ for out in [None, "other.wav", "to-other", *stream_names]:
         if places.pop(list_place) != LIST or [held for held in places.values() if held] != [SOUND]:
             wrong.append(f"-o {out} > {redirect}")
 assert not wrong, wrong
+
+# If the sound or the list can't be written, the exit code says so.
+with open("/dev/full", "wb") as full:
+    for out, stream in [("other.wav", "stdout"), ("-", "stdout"), ("-", "stderr")]:
+        streams = {"stdout": subprocess.PIPE, "stderr": subprocess.PIPE, stream: full}
+        code = subprocess.run([*COMMAND, "-o", out], **streams).returncode
+        assert code == 1, f"-o {out} exits with {code} when {stream} is full"
