@@ -1,6 +1,7 @@
 import cli
 import io
 import system
+import unix { Stderr }
 import ./evening { Evening }
 import ./guest { Guest }
 import ./guest_list
@@ -63,7 +64,7 @@ fn main() -> u8 {
   // The list mustn't end up in the sound.
   page = guest_list.text(dinner)
   if sound_takes_stdout {
-    io.print_error(page.trim_end())
+    if Stderr.write(page) is :failed(_) { return report(1, "the guest list was lost") }
   } else {
     io.write_stdout(page) catch e { return report(1, "the guest list was lost: {e}") }
   }
