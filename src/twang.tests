@@ -155,3 +155,17 @@ test "nor does a pile by the root that resonates with a guest at the tip" {
     List.filled(each(20, 60, 80, 100, 120, 160), hard(500, 1)) + [hard(each(100, 500), 100)]
   )
 }
+
+// The strongest tone in two seconds of A2, heard as a whole, to a quarter of a hertz. It listens
+// from 70 to 120 Hz, which is where the note lies when the guests are by the root.
+fn strongest_hertz(loads: [Load]) -> F64 {
+  wave = twang(stalk.partials(loads), 110.0, 2 * sample_rate).map(sample => F64(sample))
+  tones = List.filled_by(200, at => 70.0 + F64(at) / 4.0)
+  tones.max_by(tone => strength_of(wave, tone)) else panic("there are tones")
+}
+
+test "a sea cucumber that joins a heap by the root doesn't lift the tune" {
+  heap = List.filled(6, hard(500, 2))
+  cucumber = Load { grams: 120, softness: 100, seat: 2 }
+  expect strongest_hertz(heap + [cucumber]) <= strongest_hertz(heap)
+}
