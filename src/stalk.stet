@@ -47,6 +47,11 @@ pub fn partials(loads: [Load]) -> List<Partial> {
   claim result[0].pitch == pitch_of(:nod, loads, 0) and result[0].level > 0.0
   claim every partial in result { partial.level.abs() <= result[0].level }
 
+  // The lowest is clearly the strongest, so that the ear doesn't move up to another.
+  claim every partial in result {
+    partial.pitch == result[0].pitch or is_weaker(partial, result[0])
+  }
+
   // All but the note are under it, alone and together.
   claim every partial in result { is_the_note(partial, loads) or is_under(partial, result[0]) }
   claim if note_then_overtones(loads) returns unsorted {
@@ -277,6 +282,13 @@ spec fn are_under(overtones: [Partial], lowest: Partial) -> Bool {
 
 spec fn is_under(overtone: Partial, lowest: Partial) -> Bool {
   overtone.level.abs() <= 0.75 * lowest.level + 1e-9 and overtone.decay >= 4.0 / 3.0 * lowest.decay
+}
+
+// It's at most about 4/5 as strong, both at the start and over the whole twang, where a partial's
+// level adds up to its first level divided by its decay.
+spec fn is_weaker(partial: Partial, lowest: Partial) -> Bool {
+  partial.level.abs() <= 0.801 * lowest.level
+    and partial.level.abs() / partial.decay <= 0.801 * lowest.level / lowest.decay
 }
 
 spec fn level_from(base: F64, partials: [Partial]) -> F64 {

@@ -169,3 +169,12 @@ test "a sea cucumber that joins a heap by the root doesn't lift the tune" {
   cucumber = Load { grams: 120, softness: 100, seat: 2 }
   expect strongest_hertz(heap + [cucumber]) <= strongest_hertz(heap)
 }
+
+// A heap resonates with the note when its grams times its seat come to a few thousand, which drawn
+// loads all but never do.
+test "nor does any guest that joins a heap which resonates with the note" {
+  seat = each(1, 2, 4)
+  heap = List.filled(each(8, 12, 16) / seat, hard(500, seat))
+  newcomer = Load { grams: each(20, 120), softness: each(0, 100), seat }
+  expect strongest_hertz(heap + [newcomer]) <= strongest_hertz(heap)
+}
