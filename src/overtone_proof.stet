@@ -141,3 +141,9 @@ proof fn is_its_own_neighbor(partials: [Partial], member: Partial, at: Size) {
     is_its_own_neighbor(partials[..partials.size - 1], member, at)
   }
 }
+
+proof fn under_is_weaker(overtone: Partial, lowest: Partial) {
+  require is_audible(lowest), is_tame(lowest), is_under(overtone, lowest), overtone.decay <= 2e9
+
+  claim is_weaker(overtone, lowest)
+}

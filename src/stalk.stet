@@ -82,13 +82,26 @@ fn note_then_overtones(loads: [Load]) -> List<Partial> {
   claim identical(result.map(partial => partial.pitch), sounded_pitches(loads))
   claim is_audible(result[0]) and 0.0 < result[1].level <= result[0].level
   claim are_under(result[2..], result[0])
+  claim every partial in result[1..] { is_weaker(partial, result[0]) }
 
   nod = voice_of(:nod, loads)
   sway = voice_of(:sway, loads)
+  [nod[0], kept_weaker(nod[0], sway[0])] + kept_under(nod[0], nod[1..] + sway[1..])
+}
 
-  // A heap by the root can resonate with the sway, whose pitch is the higher of the two.
-  higher = Partial { ..sway[0], level: min(sway[0].level, nod[0].level) }
-  [nod[0], higher] + kept_under(nod[0], nod[1..] + sway[1..])
+// The note's higher half is at most this share of its lower. On the bare stalk it's 2/3.
+const loudest_higher_half = 0.8
+
+// A heap by the root can resonate with the note's higher half, and a soft guest there soaks up the
+// lower one faster. Both keep their ring, so if the higher rings longer, it starts out quieter.
+fn kept_weaker(lowest: Partial, higher: Partial) -> Partial {
+  proved require is_audible(lowest), is_tame(lowest), is_audible(higher), is_tame(higher)
+
+  claim identical(result.pitch, higher.pitch)
+  claim 0.0 < result.level <= lowest.level and is_weaker(result, lowest)
+
+  limit = loudest_higher_half * lowest.level * min(1.0, higher.decay / lowest.decay)
+  Partial { ..higher, level: min(higher.level, limit) }
 }
 
 // The physics keeps a mode far inside these ranges, but that isn't proved, so they're checked.
@@ -127,6 +140,7 @@ fn kept_under(lowest: Partial, overtones: [Partial]) -> List<Partial> {
   claim result.size == overtones.size
   claim every at, kept in result { identical(kept.pitch, overtones[at].pitch) }
   claim are_under(result, lowest)
+  claim every kept in result { is_weaker(kept, lowest) }
 
   limit = loudest_overtone * lowest.level
   kept = overtones.map(overtone => {
@@ -146,6 +160,7 @@ fn kept_under(lowest: Partial, overtones: [Partial]) -> List<Partial> {
     one_stays_under(overtones, at, limit)
   }
 
+  prove every one in kept { is_weaker(one, lowest) } by { under_is_weaker(one, lowest) }
   kept
 }
 

@@ -171,6 +171,13 @@ test "an overtone is turned down only as far as it has to be" {
     ]
 }
 
+test "so is the note's higher half, which keeps its pitch and its ring" {
+  lowest = Partial { pitch: 1.0, level: 1.0, decay: 4.0 }
+  (level, decay, kept) = each((0.7, 4.0, 0.7), (1.5, 5.0, 0.8), (0.7, 2.0, 0.4))
+  expect kept_weaker(lowest, Partial { pitch: 1.1, level, decay })
+    == Partial { pitch: 1.1, level: kept, decay }
+}
+
 // The proofs let the note's higher half off the overtones' limits, since it's so near the lower.
 test "the note's pair are within two and a half semitones" (piles: Piles) {
   [nod, sway] = Plane.all.map(plane => partials_in(plane, loads_of(piles), 1)[0].pitch)
