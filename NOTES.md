@@ -2,10 +2,20 @@
 
 ## Open questions
 - **Is the note's beating pair one pitch?** Here it is. The two are up to 2.5 semitones apart, and
-  the lower never starts out the weaker. But both have to keep their ring, so with a soft guest the
-  higher can outlast the lower.
-- **How brief is the dip of a beat?** Here it's under a third of a second. But a note that's dragged
-  far below hearing beats so slowly that its dips can be longer.
+  the lower is the stronger, at the start and over the whole twang. But both have to keep their
+  ring, so a soft guest by the root can still move the strongest tone up within the pair:
+  - In the tail. With `-t A2 -g crab@10,weight=500 -g sea-cucumber@5`, the sea cucumber takes the
+    twang from 88 Hz down to 86, but what's left after half a second, 24 dB down, is at 93. The
+    alternative is to make the higher half die as fast as the lower, which shortens some rings.
+  - In a low thud, which is too short to tell the two apart. With
+    `-t C1 -g crab@13,weight=500 -g sea-cucumber@4,weight=500`, the peak goes from 24 Hz to 25.
+- **Does "nothing clips" reach between the samples?** Here it doesn't. From about C4 up, with some
+  guests, the curve through the samples passes full scale for an instant, by up to about 0.7 dB.
+  `-t G#6 -g crab` reaches 33,100 of 32,767. A player that resamples at full volume would clip it.
+  The alternatives are to lower every twang by a decibel or so, which changes the bare twang, or
+  only those twangs, which gives up their equal peaks.
+- **How brief is the dip of a beat?** Here it's under a third of a second. Nothing enforces that for
+  a note that's dragged far below hearing, which beats very slowly.
 
 ## Rules that must always hold
 1. Added weight never raises the pitch, wherever it sits and whoever is there already. The pitch is
@@ -33,5 +43,6 @@
 - There's no picture.
 - Guests may share a seat, and a species may come more than once.
 - A seed invites one or two sour guests, one or two gongs and one thud, in that order. Each weighs
-  within about a quarter of its species' weight, and picks a seat at which it can be heard.
+  within a quarter of its species' weight, rounded down to a whole gram, and picks a seat at which
+  it can be heard.
 - `--seed` and `--guest` can't be used together.

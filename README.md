@@ -38,20 +38,23 @@ modes that move its seat, and softness soaks them up. A guest also loads the sta
 its sway, so the two beat against each other: slowly for a limpet, and with a gong's wobble for a crab.
 
 The lowest of those pairs is the note. Its overtones are held under it, so that it's the tone you
-follow: whoever is aboard, they start out weaker and die away sooner.
+follow: whoever is aboard, they start out weaker and die away sooner. The pair's higher half is held
+under its lower half too, though it may ring longer.
 
 ## What's proved, and what's tested
 Proved, for every input on which the program doesn't stop with a panic:
 - **Added weight raises no partial.** In the sorted list that a twang is made from, none is higher
   than it was, at any seat and whoever is there already. That includes all rounding. Turning the
   partials into samples is only tested.
-- **Overtones stay under the note.** No partial starts out louder than the lowest. Each overtone
-  starts at no more than 3/4 of its level, even counting all the overtones up to 2.5 semitones above
-  it, and decays at least 4/3 as fast. The note's own higher half may outlast the lower.
+- **The lowest partial is the strongest.** Each higher one is at most about 4/5 as strong, both at
+  the start and summed over its whole ring. The note's own higher half may still outlast the lower.
+- **Overtones stay under the note.** Each starts at no more than 3/4 of the lowest partial's level,
+  even counting all the overtones up to 2.5 semitones above it, and decays at least 4/3 as fast.
 - **The opening returns exactly.** Whoever came, the file begins with a short pause and the whole
   tune on a bare stalk, and ends with the same bytes.
 - **Nothing clips.** No sample in the file is beyond 29,000 of 32,767, and the step that sets a
-  twang's level scales the whole wave by one factor.
+  twang's level scales the whole wave by one factor. That doesn't cover the curve that a player
+  draws between the samples, which on high notes can pass full scale (see NOTES.md).
 - **The file holds the evening:** a header whose sizes are true, and then each scene's pause and
   twangs. Its sound depends only on the tune, and on the guests' weights, softnesses and seats.
 - **Who is aboard.** Each arrival adds just that guest, and gets a pause of 0.55 to 1.6 s and the
@@ -69,14 +72,16 @@ Only tested:
 - The modes are the right ones. They're compared with a textbook formula, and with a chain that's
   moved step by step by Newton's law.
 - A twang is the sum of its partials. It's compared with a plain sum of sines, for drawn guests.
-- The note is the strongest tone, except in the brief dips of its beat, so added weight doesn't raise
-  the pitch that you hear. That's measured in the first three seconds of the samples, for drawn
-  guests and piles of them, with the note at 220 Hz.
-- The note's pair are within 2.5 semitones, and overtones are turned down, not silenced.
+- The note is the strongest tone, except in the brief dips of its beat. That's measured in the first
+  three seconds of the samples, for drawn guests and piles of them, with the note at 220 Hz.
+- A guest that joins a heap by the root doesn't raise the strongest tone of a whole twang of A2.
+  NOTES.md has the cases in which that tone can still move up within the note's pair.
+- The note's pair are within 2.5 semitones, and partials are turned down, not silenced.
 - The bare stalk is in tune, and the sour note, the gong and the thud measure as such in the WAV file.
 - A guest's weight, softness and seat do change the sound, and the same command makes the same file.
 - Reading tunes and guests, the seed's choices, the rest of the header, and the rest of the guest
   list, such as its order and its times.
+- The sound and the list end up in separate places, and the exit code is 1 if either is lost.
 
 Checked as it runs:
 - The recording fits in a WAV file, which holds about 13 hours.
