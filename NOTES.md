@@ -1,39 +1,43 @@
 # Notes
 
 ## Open questions
-- **Is the note's beating pair one pitch?** Here it is. The two are up to 2.5 semitones apart, and
-  the lower is the stronger, at the start and over the whole twang. But both have to keep their
-  ring, so a soft guest by the root can still move the strongest tone up within the pair:
-  - In the tail. With `-t A2 -g crab@10,weight=500 -g sea-cucumber@5`, the sea cucumber takes the
-    twang from 88 Hz down to 86, but what's left after half a second, 24 dB down, is at 93. The
-    alternative is to make the higher half die as fast as the lower, which shortens some rings.
-  - In a low thud, which is too short to tell the two apart. With
-    `-t C1 -g crab@13,weight=500 -g sea-cucumber@4,weight=500`, the peak goes from 24 Hz to 25.
-- **Does "nothing clips" reach between the samples?** Here it doesn't. From about C4 up, with some
-  guests, the curve through the samples passes full scale for an instant, by up to about 0.7 dB.
-  `-t G#6 -g crab` reaches 33,100 of 32,767. A player that resamples at full volume would clip it.
-  The alternatives are to lower every twang by a decibel or so, which changes the bare twang, or
-  only those twangs, which gives up their equal peaks.
-- **How brief is the dip of a beat?** Here it's under a third of a second. Nothing enforces that for
-  a note that's dragged far below hearing, which beats very slowly.
+None.
 
 ## Rules that must always hold
-1. Added weight never raises the pitch, wherever it sits and whoever is there already. The pitch is
-   the strongest tone in the recording, and that's always the note: the stalk's lowest tone, or the
-   pair that beat there. From the start of a twang until it has died away, no overtone is stronger,
-   except in the brief dips of a beat.
-2. The tone depends on the guests' weight, softness and seat, and on nothing else about them.
-3. When all have left, the opening tune returns exactly, sample for sample.
-4. Nothing clips.
+1. Added weight never raises the pitch, wherever it sits and whoever is there already. So no arrival
+   does, though a move may. The pitch is the strongest tone in the recording, and that's always the
+   note: the stalk's lowest tone, or the pair that beat there. The pair is one pitch, so long as
+   added weight raises neither half and the lower is the stronger over the whole twang. From the
+   start of a twang until it has died away, no overtone is stronger, except in the brief dips of a
+   beat. A brief dip is under a third of a second, or longer for a note below hearing.
+2. The tone depends on the guests' weight, softness and seat, and on nothing else about them. The
+   same guests in the same seats give the same twang, sample for sample, however they got there.
+3. Whenever the stalk is bare again, the opening tune returns exactly, sample for sample, and every
+   recording ends with it.
+4. Nothing clips. That's about the samples, and not the curve that a player draws between them.
 5. Her first tune is in tune. A limpet sours it, a crab near the tip makes it a gong, and a sea
    cucumber at any seat from 40 to 60 makes it a thud, alone or after those two.
-6. Every guest gets a pause and a playing of the tune, and is on the list as inedible.
-7. The same command always makes the same recording.
+6. Each arrival gets a pause and a playing of the tune, is listed once as inedible, even if two are
+   identical, and leaves once.
+7. The same command, with the same script, always makes the same recording.
+8. Only the named guest comes, goes or moves.
 
 ## Other rules
-- Guests stay until the last has come, and then leave in the order that they came.
+- Without a script, guests stay until the last has come, and then leave in the order that they came.
+  A script of only `enter` lines gives the same recording and list.
 - The pause after an arrival grows with the guest's weight, in steps, from 0.55 s to 1.6 s.
-- After each departure but the last, she tries only the tune's first note.
+- After a departure that leaves others aboard, she pauses for 0.3 s and tries only the tune's first
+  note. After one that leaves the stalk bare, she waits for 1.5 s and plays the whole tune.
+- A move's entry in the list shows the stalk as it ends up. Names are printed as on entering, an
+  entry's time is the start of its pause, and `Guests:` counts every arrival.
+- A script's five words are in lower case, and any spaces or tabs may follow them. A `#` begins a
+  comment only at the start of a line.
+- A pause needs a digit on each side of its point, and takes no sign, so `.5`, `2.` and `+2` are
+  mistakes. If a line that's no direction follows a pause, that line is the mistake.
+- A script is UTF-8, and may have CR LF line ends and a byte-order mark. A direction that isn't
+  UTF-8 is a mistake on its line.
+- The whole script is read before the 13-hour limit is checked, so a mistake in it is named first.
+- The output replaces even the script, if `-o` names it.
 - There's one stalk, so each note stops the one before it.
 - A tune has to begin with a note. Its last note, or the rest after it, lasts a second longer.
 - A note rings for at most 30 seconds, and the rest of its length is silence.
