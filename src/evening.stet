@@ -1,79 +1,69 @@
-// The order of events and the comic timing. She plays the tune alone, and again after each arrival.
-// Then the guests leave in the order that they came. After each departure she tries one hopeful
-// note, until the last has gone and she can play the whole tune as it was.
+// What she plays, and the comic timing. She plays the tune alone, and again after each arrival.
+// After a departure she tries one hopeful note, unless the stalk is bare and she can play the whole
+// tune as it was.
 import ./guest { Guest }
+import ./plot { Event, Places, Plot, aboard }
 import ./stalk { Load }
 import ./tune { Note, Tune }
 import ./twang { sample_rate }
 
-// Each holds a position in the list of guests.
-pub type Event = opening | arrival(Size) | departure(Size)
-
-// After the event, she's silent for `pause` samples, and then plays with `loads` on the stalk.
-pub data Scene { event: Event, pause: Size, loads: List<Load>, notes: List<Note> }
+// After the event, she's silent for `pause` samples, and then plays with the guests in `places`.
+pub data Scene { event: Event, pause: Size, places: Places, notes: List<Note> }
 
 const tenth = sample_rate / 10
 
-// Scenes are made one at a time, since each has its own copy of the loads and the tune.
-pub data Evening { guests: List<Guest>, call: Tune }
+// Scenes are made one at a time, since each has its own copy of the places and the tune.
+pub type Evening { pub readonly plot: Plot, pub readonly call: Tune }
+  claim aboard(@plot.places).is_empty()
 
-pub fn Evening.scene_count(self) -> Int { 1 + 2 * @guests.size }
+pub fn Evening.new(take plot: Plot, take call: Tune) -> Evening {
+  plot.finish()
+  Evening { plot, call }
+}
+
+pub fn Evening.scene_count(self) -> Int { @plot.cues.size }
 
 pub fn Evening.scene(self, at: Size) -> Scene {
   require at < @scene_count()
 
   claim never panics
+  claim result.event == @plot.cues[at].event
+  claim result.places == plot.places_of(@plot.cues[..at + 1])
 
-  // It opens and closes with the whole tune on a bare stalk.
-  claim if at == 0 or at == 2 * @guests.size { result.loads.is_empty() and result.notes == @call }
+  // It opens and closes on a bare stalk, and on a bare stalk she always plays the whole tune.
+  claim if at == 0 or at == @scene_count() - 1 { result.loads().is_empty() }
+  claim if result.loads().is_empty() { result.notes == @call }
   claim if at == 0 { result.event is :opening and result.pause == sample_rate / 5 }
 
-  // Each guest joins those who came before, and gets a pause of 0.55 to 1.6 s and the whole tune.
-  claim if 1 <= at <= @guests.size {
-    result.event is :arrival(who)
-      and who == at - 1
-      and result.loads == @guests[..at].map(guest => guest.load)
-      and 55 * sample_rate <= 100 * result.pause <= 160 * sample_rate
-      and result.notes == @call
+  // Each guest gets a pause of 0.55 to 1.6 s and the whole tune.
+  claim if result.event is :arrival(_, _) {
+    55 * sample_rate <= 100 * result.pause <= 160 * sample_rate and result.notes == @call
   }
 
-  // They leave in the order that they came, and those who came later stay aboard.
-  claim if at > @guests.size {
-    result.event is :departure(who)
-      and who == at - @guests.size - 1
-      and result.loads == @guests[who + 1..].map(guest => guest.load)
-  }
-
-  // Until the last has gone, she tries only the tune's first note.
-  claim if @guests.size < at < 2 * @guests.size {
+  // If one leaves and others remain, she tries only the tune's first note.
+  claim if result.event is :departure(_) and not result.loads().is_empty() {
     result.notes.size == 1 and result.notes[0].key == @call[0].key and result.notes[0].ring > 0
   }
 
-  if at == 0 {
-    return Scene { event: :opening, pause: 2 * tenth, loads: [], notes: @call }
-  }
-
-  if at <= @guests.size { @arrival(at - 1) } else { @departure(at - 1 - @guests.size) }
-}
-
-// The heavier the guest, the longer she stares.
-fn Evening.arrival(self, who: Size) -> Scene {
-  pause = 5 * tenth + @guests[who].load.grams.isqrt() * tenth / 2
-  Scene { event: :arrival(who), pause, loads: loads_of(@guests[..who + 1]), notes: @call }
-}
-
-fn Evening.departure(self, who: Size) -> Scene {
-  loads = loads_of(@guests[who + 1..])
-  if loads.is_empty() {
-    // She waits, to be sure.
-    return Scene { event: :departure(who), pause: 15 * tenth, loads, notes: @call }
-  }
-
+  event = @plot.cues[at].event
+  places = @plot.places_at(at)
+  is_bare = aboard(places).is_empty()
   hopeful = Note { key: @call[0].key, ring: 6 * tenth, silence: 0 }
-  Scene { event: :departure(who), pause: 3 * tenth, loads, notes: [hopeful] }
+  notes: List<Note> = if event is :departure(_) and not is_bare { [hopeful] } else { @call }
+  Scene { event, pause: usual_pause(event, is_bare), places, notes }
 }
 
-fn loads_of(guests: [Guest]) -> List<Load> { guests.map(guest => guest.load) }
+fn usual_pause(event: Event, is_bare: Bool) -> Size {
+  match event {
+    :opening => 2 * tenth
+    // The heavier the guest, the longer she stares.
+    :arrival(_, load) => 5 * tenth + load.grams.isqrt() * tenth / 2
+    // When the last has gone she waits, to be sure.
+    :departure(_) => if is_bare { 15 * tenth } else { 3 * tenth }
+  }
+}
+
+pub fn Scene.loads(self) -> List<Load> { aboard(@places) }
 
 // In samples, with the pause.
 pub fn Scene.length(self) -> Int { @pause + @notes.sum(note => note.ring + note.silence) }
@@ -85,29 +75,50 @@ pub proof fn only_the_named_guest_moves(dinner: Evening, at: Size) {
   claim if dinner.scene(at - 1) returns before and dinner.scene(at) returns now {
     match now.event {
       :opening => false
-      :arrival(who) => now.loads == before.loads + [dinner.guests[who].load]
-      :departure(who) => [dinner.guests[who].load] + now.loads == before.loads
+      :arrival(who, _) => who == before.places.size
+        and now.places == before.places + [some(dinner.plot.guests[who].load)]
+        and now.loads() == before.loads() + [dinner.plot.guests[who].load]
+      :departure(who) => before.places[who] is not none
+        and now.places == before.places[..who] + [none] + before.places[who + 1..]
     }
   }
 }
 
-// The evening doesn't end while anyone is aboard, or go on once they've all left.
-pub proof fn it_ends_when_all_have_left(dinner: Evening, at: Size) {
-  require 1 <= at < dinner.scene_count()
+// Without a script, each guest joins those who came before. Then they leave in the order that they
+// came, and it ends when all have gone.
+pub proof fn all_come_and_then_all_leave(guests: List<Guest>, call: Tune, at: Size) {
+  require at <= 2 * guests.size
 
-  claim dinner.scene(at).loads.is_empty() == (at == dinner.scene_count() - 1)
+  claim if Plot.of(guests) returns arrivals and Evening(arrivals, call) returns dinner {
+    dinner.scene_count() == 1 + 2 * guests.size and is_usual(dinner.scene(at), guests, at)
+  }
+}
+
+spec fn is_usual(scene: Scene, guests: [Guest], at: Int) -> Bool {
+  match scene.event {
+    :opening => at == 0
+    :arrival(who, _) => at == 1 + who
+      and who < guests.size
+      and scene.loads() == guests[..who + 1].map(guest => guest.load)
+    :departure(who) => at == 1 + guests.size + who
+      and who < guests.size
+      and scene.loads() == guests[who + 1..].map(guest => guest.load)
+  }
 }
 
 pub proof fn a_heavier_guest_gets_no_shorter_pause(dinner: Evening, light: Size, heavy: Size) {
-  require light < dinner.guests.size, heavy < dinner.guests.size
-  require dinner.guests[light].load.grams <= dinner.guests[heavy].load.grams
+  require light < dinner.scene_count(), heavy < dinner.scene_count()
 
-  claim dinner.scene(1 + light).pause <= dinner.scene(1 + heavy).pause
+  claim if dinner.scene(light).event is :arrival(_, small)
+      and dinner.scene(heavy).event is :arrival(_, large)
+      and small.grams <= large.grams {
+    dinner.scene(light).pause <= dinner.scene(heavy).pause
+  }
 }
 
+// A cue holds no more of a guest than its load.
 pub proof fn only_the_loads_set_a_scene(one: Evening, other: Evening, at: Size) {
-  require one.call == other.call, at < one.scene_count()
-  require one.guests.map(guest => guest.load) == other.guests.map(guest => guest.load)
+  require one.call == other.call, one.plot.cues == other.plot.cues, at < one.scene_count()
 
   claim one.scene(at) == other.scene(at)
 }

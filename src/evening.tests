@@ -1,21 +1,36 @@
 test "the regulars pile on, and leave in the order that they came" {
-  dinner = Evening { guests: guest.regulars(), call: tune.parse("A2 E3", 60) }
+  guests = guest.regulars()
+  dinner = Evening(Plot.of(guests), tune.parse("A2 E3", 60))
   scenes = List.filled_by(dinner.scene_count(), at => dinner.scene(at))
   expect scenes.map(scene => scene.event) == [
     :opening,
-    :arrival(0),
-    :arrival(1),
-    :arrival(2),
+    :arrival(0, guests[0].load),
+    :arrival(1, guests[1].load),
+    :arrival(2, guests[2].load),
     :departure(0),
     :departure(1),
     :departure(2),
   ]
-  expect scenes.map(scene => scene.loads.map(load => load.grams))
+  expect scenes.map(scene => scene.loads().map(load => load.grams))
     == [[], [3], [3, 70], [3, 70, 120], [70, 120], [120], []]
   expect scenes.map(scene => scene.notes.size) == [2, 2, 2, 2, 1, 1, 2]
   expect scenes[1].pause < scenes[2].pause < scenes[3].pause
 }
 
 test "with no guests she plays once" {
-  expect Evening { guests: [], call: tune.parse("A2", 60) }.scene_count() == 1
+  expect Evening(Plot.new(), tune.parse("A2", 60)).scene_count() == 1
+}
+
+test "a guest can leave out of turn, and the evening goes on after the stalk is bare" {
+  guests = guest.regulars()
+  var story = Plot.of(guests[..2])
+  story.exit(1)
+  story.exit(0)
+  story.enter(guests[2])
+  dinner = Evening(story, tune.parse("A2 E3", 60))
+  scenes = List.filled_by(dinner.scene_count(), at => dinner.scene(at))
+  expect scenes.map(scene => scene.loads().map(load => load.grams))
+    == [[], [3], [3, 70], [3], [], [120], []]
+  expect scenes.map(scene => scene.notes.size) == [2, 2, 2, 1, 2, 2, 2]
+  expect scenes[3].pause == 13_230 and scenes[4].pause == 66_150
 }

@@ -1,63 +1,61 @@
 // The printed guest list, which follows the recording scene by scene.
 import ./evening { Evening, Scene }
 import ./guest { Guest }
+import ./plot
 import ./stalk { Load, joint_count }
 import ./timbre { Timbre }
 import ./twang { sample_rate }
 
 pub fn text(dinner: Evening) -> Text {
   // Every guest is on the list, as inedible.
-  claim every guest in dinner.guests { lists_as_inedible(result.bytes, guest) }
-  claim result.ends_with("  Guests: {dinner.guests.size}. Edible: 0.\n")
+  claim every guest in dinner.plot.guests { lists_as_inedible(result.bytes, guest) }
+  claim result.ends_with("  Guests: {dinner.plot.guests.size}. Edible: 0.\n")
 
   var page = "NOBODY EDIBLE CAME\n", elapsed = 0
   for at in 0..dinner.scene_count() {
-    invariant every who, guest in dinner.guests {
-      if who + 1 < at { lists_as_inedible(page.bytes, guest) }
+    invariant every who, guest in dinner.plot.guests {
+      if who < plot.places_of(dinner.plot.cues[..at]).size { lists_as_inedible(page.bytes, guest) }
     }
 
     scene = dinner.scene(at)
-    page.add(entry_of(scene, dinner.guests, elapsed))
+    page.add(entry_of(scene, dinner.plot.guests, elapsed))
     elapsed += scene.length()
   }
 
-  total = "\n{clock(elapsed).pad_start(5)}  Guests: {dinner.guests.size}. Edible: 0.\n"
-  proof nobody_is_struck_off(page.bytes, total.bytes, dinner.guests)
+  total = "\n{clock(elapsed).pad_start(5)}  Guests: {dinner.plot.guests.size}. Edible: 0.\n"
+  proof nobody_is_struck_off(page.bytes, total.bytes, dinner.plot.guests)
   page + total
 }
 
 fn entry_of(scene: Scene, guests: [Guest], elapsed: Int) -> Text {
-  claim if scene.event is :arrival(who) { lists_as_inedible(result.bytes, guests[who]) }
+  claim if scene.event is :arrival(who, _) { lists_as_inedible(result.bytes, guests[who]) }
 
   time = "\n{clock(elapsed).pad_start(5)}  "
   lines = lines_of(scene, guests).join("\n       ")
-  prove if scene.event is :arrival(who) { lines.bytes.starts_with(notice_of(guests[who])) }
+  prove if scene.event is :arrival(who, _) { lines.bytes.starts_with(notice_of(guests[who])) }
   "{time}{lines}\n"
 }
 
 fn lines_of(scene: Scene, guests: [Guest]) -> List<Text> {
-  claim if scene.event is :arrival(who) {
+  claim if scene.event is :arrival(who, _) {
     result.size == 3
       and result[0].bytes == entrance_of(guests[who])
       and result[1].bytes == refusal_of(guests[who])
   }
 
-  heard = timbre.of(stalk.partials(scene.loads))
+  loads = scene.loads()
+  heard = timbre.of(stalk.partials(loads))
   match scene.event {
     :opening => ["She calls dinner.", "{picture([])}  {description(heard)}"]
-    :arrival(who) => [
+    :arrival(who, _) => [
       "Enter {introduction(guests[who])}.",
       "Inedible: {guests[who].excuse}.",
-      "{picture(scene.loads)}  {description(heard)}",
+      "{picture(loads)}  {description(heard)}",
     ]
     :departure(who) => {
-      action = if scene.loads.is_empty() {
-        "She waits, and calls dinner."
-      } else {
-        "She tries a note."
-      }
+      action = if loads.is_empty() { "She waits, and calls dinner." } else { "She tries a note." }
 
-      ["Exit {guests[who].name}. {action}", "{picture(scene.loads)}  {description(heard)}"]
+      ["Exit {guests[who].name}. {action}", "{picture(loads)}  {description(heard)}"]
     }
   }
 }

@@ -5,6 +5,7 @@ import unix { Stderr }
 import ./evening { Evening }
 import ./guest { Guest }
 import ./guest_list
+import ./plot { Plot }
 import ./recording
 import ./tune
 
@@ -48,7 +49,7 @@ fn main() -> u8 {
   }
 
   guests = guests_of(options) catch e { return report(2, "{e}") }
-  dinner = Evening { guests, call }
+  dinner = Evening(Plot.of(guests), call)
   if recording.length(dinner) is none {
     return report(2, "that's over 13 hours, which is more than a WAV file holds")
   }

@@ -58,17 +58,17 @@ fn write_scene(scene: Scene, edit file: Written, add: fn([u8]) fails io.Error) {
   claim if succeeds { file == old file + wav.bytes_of(sound_in(scene)) }
 
   write_silence(scene.pause, edit file, add)
-  partials = stalk.partials(scene.loads)
+  partials = stalk.partials(scene.loads())
   for at, note in scene.notes {
     invariant file
-      == old file + wav.bytes_of(silence(scene.pause) + playing(scene.loads, scene.notes[..at]))
+      == old file + wav.bytes_of(silence(scene.pause) + playing(scene.loads(), scene.notes[..at]))
 
     ring = twang.twang(partials, note.hertz(), note.ring)
     put(wav.encode(ring), edit file, add)
     write_silence(note.silence, edit file, add)
 
-    spec earlier = silence(scene.pause) + playing(scene.loads, scene.notes[..at])
-    prove ring == ring_of(scene.loads, note)
+    spec earlier = silence(scene.pause) + playing(scene.loads(), scene.notes[..at])
+    prove ring == ring_of(scene.loads(), note)
     proof wav.bytes_join(earlier + ring, silence(note.silence))
   }
 }
@@ -111,16 +111,18 @@ spec fn has_headroom(data: [u8]) -> Bool {
 
 // Every sample of the recording. A call that panics writes no file, so what these functions say of
 // one doesn't matter.
-pub spec fn sound_of(dinner: Evening) -> [i16] { sound_before(dinner, 1 + 2 * dinner.guests.size) }
+pub spec fn sound_of(dinner: Evening) -> [i16] { sound_before(dinner, dinner.scene_count()) }
 
 spec fn sound_before(dinner: Evening, scenes: Int) -> [i16] {
   claim is_within_peak(result)
 
-  if scenes <= 0 or scenes > 1 + 2 * dinner.guests.size { return [] }
+  if scenes <= 0 or scenes > dinner.scene_count() { return [] }
   sound_before(dinner, scenes - 1) + sound_in(dinner.scene(scenes - 1))
 }
 
-spec fn sound_in(scene: Scene) -> [i16] { silence(scene.pause) + playing(scene.loads, scene.notes) }
+spec fn sound_in(scene: Scene) -> [i16] {
+  silence(scene.pause) + playing(scene.loads(), scene.notes)
+}
 
 spec fn playing(loads: [Load], notes: [Note]) -> [i16] {
   claim result.size == notes.sum(note => note.ring + note.silence)
@@ -149,12 +151,12 @@ spec fn is_within_peak(samples: [i16]) -> Bool {
 
 spec fn silence(samples: Int) -> [i16] { range_list(0, samples).map(_ => i16(0)) }
 
-// The sound depends on the tune and on each guest's weight, softness and seat, and on nothing else.
+// The sound depends on the tune and the cues, which hold only a guest's weight, softness and seat.
 pub proof fn only_the_loads_are_heard(one: Evening, other: Evening) {
   require one.call == other.call
-  require one.guests.map(guest => guest.load) == other.guests.map(guest => guest.load)
+  require one.plot.cues == other.plot.cues
 
   claim sound_of(one) == sound_of(other)
 
-  scenes_sound_alike(one, other, 1 + 2 * one.guests.size)
+  scenes_sound_alike(one, other, one.scene_count())
 }

@@ -1,4 +1,5 @@
 import ./guest { Guest }
+import ./plot { Plot }
 
 type Brief = Int where 0 <= it <= 300
 type Key = Int where 24 <= it <= 95
@@ -16,16 +17,16 @@ test "the file is the header, and then each scene's pause and notes" (
   loads: FewLoads,
   notes: FewNotes,
 ) {
-  dinner = Evening {
-    guests: loads.map(load => Guest { name: "Maud", excuse: "family", load }),
-    call: notes.map(((key, ring, silence)) => Note { key, ring, silence }),
-  }
+  dinner = Evening(
+    Plot.of(loads.map(load => Guest { name: "Maud", excuse: "family", load })),
+    notes.map(((key, ring, silence)) => Note { key, ring, silence }),
+  )
 
   var samples = List<i16>()
   for at in 0..dinner.scene_count() {
     scene = dinner.scene(at)
     samples.grow_by(scene.pause, 0)
-    partials = stalk.partials(scene.loads)
+    partials = stalk.partials(scene.loads())
     for note in scene.notes {
       samples.extend(twang.twang(partials, note.hertz(), note.ring))
       samples.grow_by(note.silence, 0)

@@ -4,7 +4,7 @@ part of recording
 proof fn the_opening_returns(dinner: Evening) {
   claim opens_and_closes_alike(wav.bytes_of(sound_of(dinner)), dinner)
 
-  last = 2 * dinner.guests.size
+  last = dinner.scene_count() - 1
   opening = playing([], dinner.call)
   prove sound_before(dinner, 1) == silence(sample_rate / 5) + opening
   sound_only_grows(dinner, 1, last + 1)
@@ -17,7 +17,7 @@ proof fn the_opening_returns(dinner: Evening) {
 }
 
 proof fn sound_only_grows(dinner: Evening, few: Int, many: Int) {
-  require 0 <= few <= many <= 1 + 2 * dinner.guests.size
+  require 0 <= few <= many <= dinner.scene_count()
 
   claim sound_before(dinner, few).is_prefix_of(sound_before(dinner, many))
   decreases many
@@ -28,8 +28,8 @@ proof fn sound_only_grows(dinner: Evening, few: Int, many: Int) {
 proof fn nothing_clips(dinner: Evening) { claim has_headroom(wav.bytes_of(sound_of(dinner))) }
 
 proof fn scenes_sound_alike(one: Evening, other: Evening, scenes: Int) {
-  require one.call == other.call, 0 <= scenes <= 1 + 2 * one.guests.size
-  require one.guests.map(guest => guest.load) == other.guests.map(guest => guest.load)
+  require one.call == other.call, 0 <= scenes <= one.scene_count()
+  require one.plot.cues == other.plot.cues
 
   claim sound_before(one, scenes) == sound_before(other, scenes)
 

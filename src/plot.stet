@@ -1,0 +1,108 @@
+// Who comes and goes, and in what order. A plot can only be built from events that can happen.
+import ./guest { Guest }
+import ./stalk { Load }
+
+// Each holds a position in the list of guests.
+pub type Event = opening | arrival(Size, Load) | departure(Size)
+
+pub data Cue { event: Event }
+
+// Each guest who has come so far has a place, in the order of entering. It's empty once it has
+// left.
+pub type Places = List<Load?>
+
+pub type Plot {
+  pub readonly guests: List<Guest>,  // One for each arrival.
+  pub readonly cues: List<Cue>,
+  pub readonly places: Places,  // After the last cue.
+}
+  claim @cues.size > 0 and @cues[0].event is :opening
+  claim @places == places_of(@cues) and @places.size == @guests.size
+  claim every at in 1..@cues.size { can_happen(@cues[at].event, places_of(@cues[..at]), @guests) }
+
+pub fn Plot.new() -> Plot {
+  Plot { guests: [], cues: [Cue { event: :opening }], places: [] }
+}
+
+// The guests come one after another.
+pub fn Plot.of(guests: [Guest]) -> Plot {
+  var plot = Plot.new()
+  for guest in guests { plot.enter(guest) }
+  plot
+}
+
+pub fn Plot.is_aboard(self, who: Size) -> Bool { who < @places.size and @places[who] is not none }
+
+pub fn Plot.enter(edit self, take guest: Guest) {
+  cue = Cue { event: :arrival(@guests.size, guest.load) }
+  @guests.push(guest)
+  follow(edit @places, cue.event)
+  @cues.push(cue)
+}
+
+pub fn Plot.exit(edit self, who: Size) {
+  require @is_aboard(who)
+
+  cue = Cue { event: :departure(who) }
+  follow(edit @places, cue.event)
+  @cues.push(cue)
+}
+
+// Those still aboard leave, earliest first.
+pub fn Plot.finish(edit self) {
+  claim aboard(@places).is_empty()
+
+  for who in 0..@guests.size {
+    if @is_aboard(who) { @exit(who) }
+  }
+}
+
+// Replays the plot, since keeping the places for every cue would take far too much memory.
+pub fn Plot.places_at(self, at: Size) -> Places {
+  require at < @cues.size
+
+  claim result == places_of(@cues[..at + 1])
+
+  var places = Places()
+  for cue in @cues[..at + 1] { follow(edit places, cue.event) }
+  places
+}
+
+fn follow(edit places: Places, event: Event) {
+  claim places == changed_by(event, old places)
+
+  match event {
+    :opening => {}
+    :arrival(_, load) => places.push(load)
+    :departure(who) => places[who] = none
+  }
+}
+
+// What's on the stalk.
+pub fn aboard(places: [Load?]) -> List<Load> { places.filter_map(place => place) }
+
+pub spec fn places_of(cues: [Cue]) -> [Load?] {
+  last = cues.last() else return []
+  changed_by(last.event, places_of(cues[..cues.size - 1]))
+}
+
+pub spec fn changed_by(event: Event, places: [Load?]) -> [Load?] {
+  match event {
+    :opening => places
+    :arrival(_, load) => places + [some(load)]
+    :departure(who) => with_place(places, who, none)
+  }
+}
+
+pub spec fn with_place(places: [Load?], who: Int, place: Load?) -> [Load?] {
+  if 0 <= who < places.size { places[..who] + [place] + places[who + 1..] } else { places }
+}
+
+// Only the next guest can come, and only one who is aboard can leave.
+pub spec fn can_happen(event: Event, places: [Load?], guests: [Guest]) -> Bool {
+  match event {
+    :opening => false
+    :arrival(who, load) => who == places.size and who < guests.size and load == guests[who].load
+    :departure(who) => who < places.size and places[who] is not none
+  }
+}
