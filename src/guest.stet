@@ -97,7 +97,7 @@ pub fn parse(text: Str) -> Guest {
     fail GuestError.bad_name
   }
 
-  species = Species.from_name(name.lower_ascii().replace(" ", "_").replace("-", "_"))
+  species = Species.from_name(key_of(name))
   var seat = species?.seat, grams = species?.grams, softness = species?.softness
   if written_seat is some(digits) { seat = parse_seat(digits) }
   for detail in parts[1..] {
@@ -113,6 +113,9 @@ pub fn parse(text: Str) -> Guest {
   if species is some(known) { return Guest { ..known.guest(), load } }
   Guest { name, excuse: "she doesn't eat strangers", load }
 }
+
+// Two names match if their keys are equal.
+pub fn key_of(name: Str) -> Text { name.lower_ascii().replace(" ", "_").replace("-", "_") }
 
 fn parse_seat(digits: Str) -> Seat {
   if digits.trim().to_int() is some(n) and Seat.of(n) is some(seat) { return seat }

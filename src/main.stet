@@ -7,6 +7,7 @@ import ./guest { Guest }
 import ./guest_list
 import ./plot { Plot }
 import ./recording
+import ./script
 import ./tune
 
 // Records an anglerfish playing her dinner call, while inedible guests settle on her lure.
@@ -16,13 +17,18 @@ data Options {
   // a guest, as in crab, crab@40 or Maud@60,weight=20,softness=10
   guests: List<Text>,
   seed: Int?,               // let this number invite the guests
+  script: cli.FileOrDash?,  // a file of directions that say who comes and goes
   tempo: tune.Tempo = 180,  // beats a minute
 }
-  where seed is none or guests.is_empty(),
-    "choose the guests with --guest or with --seed, but not both"
+  where script is none or (seed is none and guests.is_empty()),
+    "--script chooses the guests, so it can't be used with --guest or --seed",
+    seed is none or guests.is_empty(), "choose the guests with --guest or with --seed, but not both"
 
 Options is cli.Cli {
-  out as "-o --out FILE", tune as "-t --tune NOTES", guests as "-g --guest GUEST"
+  out as "-o --out FILE",
+  tune as "-t --tune NOTES",
+  guests as "-g --guest GUEST",
+  script as "--script FILE"
 }
 
 fn report(exit_code: u8, message: Str) -> u8 {
@@ -34,6 +40,11 @@ fn guests_of(options: Options) -> List<Guest> uses nothing {
   if options.seed is some(seed) { return guest.invite(seed) }
   if options.guests.is_empty() { return guest.regulars() }
   options.guests.map(text => guest.parse(text))
+}
+
+fn plot_of(options: Options) -> Plot {
+  file = options.script else return Plot.of(guests_of(options))
+  script.parse(io.reader_or_stdin(file.path()).read_all())
 }
 
 // Standard output goes by many names: /dev/stdout, a link to that, or the file after a `>`.
@@ -48,8 +59,11 @@ fn main() -> u8 {
     return report(2, "{e}")
   }
 
-  guests = guests_of(options) catch e { return report(2, "{e}") }
-  dinner = Evening(Plot.of(guests), call)
+  story = plot_of(options) catch e {
+    return report(if e is io.Error(_) { 1 } else { 2 }, "{e}")
+  }
+
+  dinner = Evening(story, call)
   if recording.length(dinner) is none {
     return report(2, "that's over 13 hours, which is more than a WAV file holds")
   }

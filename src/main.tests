@@ -1,5 +1,5 @@
 // These tests run the real main on a simulated machine.
-import server/scenarios { CommandResult, read_file_bytes, run_command }
+import server/scenarios { CommandResult, read_file_bytes, run_command, write_file }
 import ./stalk { Load }
 
 fn with_tool(scene: fn()) { scenarios.run(main, autostart: false, scene) }
@@ -131,5 +131,67 @@ test "a seed always invites the same guests, and another seed invites others" wi
     expect recording_of("-t A2 --seed 8") != first
     expect run_command("--seed 7 -g crab")
       == refusal("choose the guests with --guest or with --seed, but not both (see --help)")
+  })
+}
+
+fn run_script(script: Str, arguments: Str = "") -> CommandResult {
+  write_file("evening.txt", script)
+  run_command("--script evening.txt {arguments}")
+}
+
+const namesakes_list: [u8] = embed "../test/namesakes_list.txt"
+
+test "a script sends one guest away, and the rest leave when it ends" with scenarios {
+  with_tool(() => {
+    expect run_script(
+      "enter limpet\nenter limpet\nenter sea cucumber\nexit Sea_Cucumber\n",
+      "-t A2",
+    ) == CommandResult { stdout: namesakes_list.utf8_lossy() }
+  })
+}
+
+test "with no directions, she plays the opening alone" with scenarios {
+  with_tool(() => {
+    expect run_script(each("", "# Nobody at all.\n\n")) == CommandResult {
+      stdout: """
+        NOBODY EDIBLE CAME
+
+         0:00  She calls dinner.
+               ><(((">--------------------*  lovely: in tune, rings 2.2 s
+
+         0:06  Guests: 0. Edible: 0.
+
+        """,
+    }
+  })
+}
+
+test "a script of arrivals is the same as those guests by --guest" (loads: FewLoads)
+    with scenarios {
+  guests = loads.map(load => "Maud@{load.seat},weight={load.grams},softness={load.softness}")
+  with_tool(() => {
+    chosen = run_command("-t A2 --tempo 1000 -o a.wav -g {guests.join(" -g ")}")
+    script = "enter {guests.join("\nenter ")}"
+    expect chosen.exit_code == 0
+    expect run_command("-t A2 --tempo 1000 -o b.wav --script -", input: script) == chosen
+    expect read_file_bytes("a.wav") == read_file_bytes("b.wav")
+  })
+}
+
+test "a script that's wrong, too long or can't be read writes nothing" with scenarios {
+  with_tool(() => {
+    expect run_script("enter crab\n", each("--seed 7", "-g crab", "--seed 7 -g crab")) == refusal(
+      "--script chooses the guests, so it can't be used with --guest or --seed (see --help)"
+    )
+    expect run_script("enter crab\nexit limpet")
+      == refusal("line 2: nobody called 'limpet' is aboard")
+    expect run_script("enter crab\nexit crab\n".repeat(4000))
+      == refusal("that's over 13 hours, which is more than a WAV file holds")
+    expect run_command("--script missing.txt") == CommandResult {
+      exit_code: 1,
+      stderr: "anglerfish: \"missing.txt\": no such file or folder\n",
+    }
+
+    expect read_file_bytes("dinner.wav") is none
   })
 }
