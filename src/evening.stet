@@ -2,7 +2,7 @@
 // After a departure she tries one hopeful note, unless the stalk is bare and she can play the whole
 // tune as it was.
 import ./guest { Guest }
-import ./plot { Event, Places, Plot, aboard }
+import ./plot { Cue, Event, Places, Plot, aboard }
 import ./stalk { Load }
 import ./tune { Note, Tune }
 import ./twang { sample_rate }
@@ -35,9 +35,11 @@ pub fn Evening.scene(self, at: Size) -> Scene {
   claim if result.loads().is_empty() { result.notes == @call }
   claim if at == 0 { result.event is :opening and result.pause == sample_rate / 5 }
 
-  // Each guest gets a pause of 0.55 to 1.6 s and the whole tune.
-  claim if result.event is :arrival(_, _) {
-    55 * sample_rate <= 100 * result.pause <= 160 * sample_rate and result.notes == @call
+  // Each guest gets the whole tune, and a pause of 0.55 to 1.6 s unless the script chose another.
+  claim if result.event is :arrival(_, _) { result.notes == @call }
+  claim if @plot.cues[at].pause is some(chosen) { result.pause == chosen }
+  claim if result.event is :arrival(_, _) and @plot.cues[at].pause is none {
+    55 * sample_rate <= 100 * result.pause <= 160 * sample_rate
   }
 
   // If one leaves and others remain, she tries only the tune's first note.
@@ -45,12 +47,12 @@ pub fn Evening.scene(self, at: Size) -> Scene {
     result.notes.size == 1 and result.notes[0].key == @call[0].key and result.notes[0].ring > 0
   }
 
-  event = @plot.cues[at].event
+  Cue { event, pause } = @plot.cues[at]
   places = @plot.places_at(at)
   is_bare = aboard(places).is_empty()
   hopeful = Note { key: @call[0].key, ring: 6 * tenth, silence: 0 }
   notes: List<Note> = if event is :departure(_) and not is_bare { [hopeful] } else { @call }
-  Scene { event, pause: usual_pause(event, is_bare), places, notes }
+  Scene { event, pause: pause else usual_pause(event, is_bare), places, notes }
 }
 
 fn usual_pause(event: Event, is_bare: Bool) -> Size {
@@ -90,7 +92,9 @@ pub proof fn all_come_and_then_all_leave(guests: List<Guest>, call: Tune, at: Si
   require at <= 2 * guests.size
 
   claim if Plot.of(guests) returns arrivals and Evening(arrivals, call) returns dinner {
-    dinner.scene_count() == 1 + 2 * guests.size and is_usual(dinner.scene(at), guests, at)
+    dinner.scene_count() == 1 + 2 * guests.size
+      and is_usual(dinner.scene(at), guests, at)
+      and dinner.plot.cues[at].pause is none
   }
 }
 
@@ -108,6 +112,7 @@ spec fn is_usual(scene: Scene, guests: [Guest], at: Int) -> Bool {
 
 pub proof fn a_heavier_guest_gets_no_shorter_pause(dinner: Evening, light: Size, heavy: Size) {
   require light < dinner.scene_count(), heavy < dinner.scene_count()
+  require dinner.plot.cues[light].pause is none, dinner.plot.cues[heavy].pause is none
 
   claim if dinner.scene(light).event is :arrival(_, small)
       and dinner.scene(heavy).event is :arrival(_, large)

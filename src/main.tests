@@ -195,3 +195,23 @@ test "a script that's wrong, too long or can't be read writes nothing" with scen
     expect read_file_bytes("dinner.wav") is none
   })
 }
+
+const encore_list: [u8] = embed "../test/encore_list.txt"
+
+test "the crab leaves, and comes back after a long pause" with scenarios {
+  script = """
+    # The crab won't take a hint.
+    enter limpet
+    enter crab
+    exit crab
+    exit limpet
+
+      pause 4.5
+    enter crab
+    enter sea-cucumber
+
+    """
+  with_tool(() => {
+    expect run_script(script) == CommandResult { stdout: encore_list.utf8_lossy() }
+  })
+}

@@ -5,7 +5,8 @@ import ./stalk { Load }
 // Each holds a position in the list of guests.
 pub type Event = opening | arrival(Size, Load) | departure(Size)
 
-pub data Cue { event: Event }
+// `pause` is in samples, and replaces the one that she would leave after the event.
+pub data Cue { event: Event, pause: Size? = none }
 
 // Each guest who has come so far has a place, in the order of entering. It's empty once it has
 // left.
@@ -16,7 +17,7 @@ pub type Plot {
   pub readonly cues: List<Cue>,
   pub readonly places: Places,  // After the last cue.
 }
-  claim @cues.size > 0 and @cues[0].event is :opening
+  claim @cues.size > 0 and @cues[0] == Cue { event: :opening }
   claim @places == places_of(@cues) and @places.size == @guests.size
   claim every at in 1..@cues.size { can_happen(@cues[at].event, places_of(@cues[..at]), @guests) }
 
@@ -33,17 +34,17 @@ pub fn Plot.of(guests: [Guest]) -> Plot {
 
 pub fn Plot.is_aboard(self, who: Size) -> Bool { who < @places.size and @places[who] is not none }
 
-pub fn Plot.enter(edit self, take guest: Guest) {
-  cue = Cue { event: :arrival(@guests.size, guest.load) }
+pub fn Plot.enter(edit self, take guest: Guest, pause: Size? = none) {
+  cue = Cue { event: :arrival(@guests.size, guest.load), pause }
   @guests.push(guest)
   follow(edit @places, cue.event)
   @cues.push(cue)
 }
 
-pub fn Plot.exit(edit self, who: Size) {
+pub fn Plot.exit(edit self, who: Size, pause: Size? = none) {
   require @is_aboard(who)
 
-  cue = Cue { event: :departure(who) }
+  cue = Cue { event: :departure(who), pause }
   follow(edit @places, cue.event)
   @cues.push(cue)
 }

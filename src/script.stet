@@ -1,18 +1,29 @@
 // Reads a script, which has one direction on each line.
 import ./guest { GuestError }
 import ./plot { Plot }
+import ./twang { sample_rate }
 
 pub data Mistake { line_number: Int, problem: Problem }
 
-pub type Problem = not_utf8 | not_a_direction(Text) | bad_guest(GuestError) | not_aboard(Text)
+pub type Problem =
+  | not_utf8
+  | not_a_direction(Text)
+  | bad_guest(GuestError)
+  | not_aboard(Text)
+  | bad_pause
+  | second_pause
+  | last_pause
 
 pub Mistake is Shown {
   fn text(self) -> Text {
     message = match @problem {
       :not_utf8 => "a script has to be UTF-8"
-      :not_a_direction(word) => "expected enter or exit, but found '{word}'"
+      :not_a_direction(word) => "expected enter, exit or pause, but found '{word}'"
       :bad_guest(error) => "{error}"
       :not_aboard(name) => "nobody called '{name}' is aboard"
+      :bad_pause => "a pause is from 0.1 to 60 seconds, written like 2, 0.5 or 1.25"
+      :second_pause => "a pause can't follow another"
+      :last_pause => "a pause can't end the script"
     }
 
     "line {@line_number}: {message}"
@@ -23,16 +34,18 @@ type Director {
   plot: Plot,
   // Those aboard who answer to each name, earliest first.
   namesakes: Map<Text, Deque<Size>> = Map(),
+  pause: Size? = none,  // In samples, for the next direction.
 }
 
 const byte_order_mark = "\u{feff}"
 
 // Fails with the first mistake.
 pub fn parse(script: [u8]) -> Plot uses nothing {
-  var director = Director { plot: Plot.new() }
+  var director = Director { plot: Plot.new() }, last_line_number = 0
   for at, written in (script.strip_prefix(byte_order_mark) else script).lines() {
     line = written.trim()
     if line.is_empty() or line.starts_with("#") { continue }
+    last_line_number = at + 1
     director.follow(line) catch e {
       problem = match e {
         Problem(problem) => problem
@@ -41,6 +54,10 @@ pub fn parse(script: [u8]) -> Plot uses nothing {
 
       fail Mistake { line_number: at + 1, problem }
     }
+  }
+
+  if director.pause is not none {
+    fail Mistake { line_number: last_line_number, problem: :last_pause }
   }
 
   director.plot
@@ -53,6 +70,8 @@ fn Director.follow(edit self, line: [u8]) {
   match word {
     "enter" => @enter(rest)
     "exit" => @exit(rest)
+    "pause" if @pause is not none => fail Problem.second_pause
+    "pause" => @pause = parse_pause(rest) else fail Problem.bad_pause
     else => fail Problem.not_a_direction(word)
   }
 }
@@ -60,11 +79,22 @@ fn Director.follow(edit self, line: [u8]) {
 fn Director.enter(edit self, text: Str) {
   newcomer = guest.parse(text)
   @namesakes.get_or_insert(guest.key_of(newcomer.name), Deque()).push_back(@plot.guests.size)
-  @plot.enter(newcomer)
+  @plot.enter(newcomer, @pause.take())
 }
 
 fn Director.exit(edit self, name: Str) {
   edit namesakes = @namesakes.get(guest.key_of(name)) else fail Problem.not_aboard(name)
   who = namesakes.pop_front() else fail Problem.not_aboard(name)
-  @plot.exit(who)
+  @plot.exit(who, @pause.take())
+}
+
+// Reads seconds, with two decimals at most, and returns samples.
+fn parse_pause(text: Str) -> Size? {
+  claim if result is some(samples) { sample_rate / 10 <= samples <= 60 * sample_rate }
+
+  (whole, fraction) = text.cut('.')
+  decimals = fraction else "0"
+  if whole.is_empty() or decimals.is_empty() or decimals.size > 2 { return none }
+  hundredths = try "{whole}{decimals.pad_end(2, '0')}".parse_digits(10)
+  if 10 <= hundredths <= 6000 { hundredths * sample_rate / 100 } else { none }
 }

@@ -28,7 +28,7 @@ test "a name means the earliest of those aboard" {
 }
 
 test "a mistake is explained" {
-  expect mistake_in("dance crab") == "line 1: expected enter or exit, but found 'dance'"
+  expect mistake_in("dance crab") == "line 1: expected enter, exit or pause, but found 'dance'"
   expect mistake_in("enter") == "line 1: a guest needs a name that can be printed"
   expect mistake_in("enter crab,weight=0")
     == "line 1: a weight is a whole number of grams from 1 to 500"
@@ -37,7 +37,36 @@ test "a mistake is explained" {
   expect mistake_in("enter crab\n{wrong}").starts_with("line 2: ")
 }
 
+test "a pause belongs to the next direction alone" {
+  script = "pause 2\n\n# Wait for it.\nenter crab\nenter crab\npause 0.5\nexit crab\nexit crab"
+  expect parse(script).cues.map(cue => cue.pause) == [none, 88_200, none, 22_050, none]
+}
+
+test "a pause is any number of hundredths from 0.1 to 60 seconds" {
+  for hundredths in 0..=6100 {
+    expect parse_pause("{hundredths / 100}.{(hundredths % 100).zero_pad(2)}")
+      == if 10 <= hundredths <= 6000 { some(441 * hundredths) } else { none }
+  }
+
+  expect ["0.1", "1.5", "60", "60.0"].map(text => parse_pause(text))
+    == [4410, 66_150, 2_646_000, 2_646_000]
+}
+
+test "any other pause is a mistake" {
+  seconds = each("", "0", "61", ".5", "2.", "+2", "1.-5", "1.250", "1e1", "1.2.", "9".repeat(30))
+  expect mistake_in("pause {seconds}\nenter crab")
+    == "line 1: a pause is from 0.1 to 60 seconds, written like 2, 0.5 or 1.25"
+}
+
+test "a pause needs another kind of direction after it" {
+  expect mistake_in("pause 1\n\npause 2{each("", "\nenter crab")}")
+    == "line 3: a pause can't follow another"
+  expect mistake_in("enter limpet\npause 2\n# Nothing follows.\n")
+    == "line 2: a pause can't end the script"
+  expect mistake_in("pause 1\ndance").starts_with("line 2: expected")
+}
+
 test "no bytes make the reader panic" (bytes: List<u8>, text: Text) {
   _ = mistake_in(bytes)
-  _ = mistake_in("enter crab\n{each("", "enter ", "exit ")}{text}")
+  _ = mistake_in("enter crab\n{each("", "enter ", "exit ", "pause ")}{text}")
 }
