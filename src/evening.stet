@@ -1,6 +1,6 @@
-// What she plays, and the comic timing. She plays the tune alone, and again after each arrival.
-// After a departure she tries one hopeful note, unless the stalk is bare and she can play the whole
-// tune as it was.
+// What she plays, and the comic timing. She plays the tune alone, and again after each arrival or
+// move. After a departure she tries one hopeful note, unless the stalk is bare and she can play the
+// whole tune as it was.
 import ./guest { Guest }
 import ./plot { Cue, Event, Places, Plot, aboard }
 import ./stalk { Load }
@@ -42,6 +42,11 @@ pub fn Evening.scene(self, at: Size) -> Scene {
     55 * sample_rate <= 100 * result.pause <= 160 * sample_rate
   }
 
+  // So does each move, with a pause of 0.5 s.
+  claim if result.event is :move(_, _) {
+    result.notes == @call and result.pause == (@plot.cues[at].pause else sample_rate / 2)
+  }
+
   // If one leaves and others remain, she tries only the tune's first note.
   claim if result.event is :departure(_) and not result.loads().is_empty() {
     result.notes.size == 1 and result.notes[0].key == @call[0].key and result.notes[0].ring > 0
@@ -62,6 +67,7 @@ fn usual_pause(event: Event, is_bare: Bool) -> Size {
     :arrival(_, load) => 5 * tenth + load.grams.isqrt() * tenth / 2
     // When the last has gone she waits, to be sure.
     :departure(_) => if is_bare { 15 * tenth } else { 3 * tenth }
+    :move(_, _) => 5 * tenth
   }
 }
 
@@ -82,6 +88,8 @@ pub proof fn only_the_named_guest_moves(dinner: Evening, at: Size) {
         and now.loads() == before.loads() + [dinner.plot.guests[who].load]
       :departure(who) => before.places[who] is not none
         and now.places == before.places[..who] + [none] + before.places[who + 1..]
+      :move(who, route) => before.places[who]?.seat == route.from
+        and now.places == plot.with_seat(before.places, who, route.to)
     }
   }
 }
@@ -107,6 +115,7 @@ spec fn is_usual(scene: Scene, guests: [Guest], at: Int) -> Bool {
     :departure(who) => at == 1 + guests.size + who
       and who < guests.size
       and scene.loads() == guests[who + 1..].map(guest => guest.load)
+    :move(_, _) => false
   }
 }
 

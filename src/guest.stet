@@ -117,7 +117,7 @@ pub fn parse(text: Str) -> Guest {
 // Two names match if their keys are equal.
 pub fn key_of(name: Str) -> Text { name.lower_ascii().replace(" ", "_").replace("-", "_") }
 
-fn parse_seat(digits: Str) -> Seat {
+pub fn parse_seat(digits: Str) -> Seat {
   if digits.trim().to_int() is some(n) and Seat.of(n) is some(seat) { return seat }
   fail GuestError.bad_seat
 }

@@ -57,6 +57,10 @@ fn lines_of(scene: Scene, guests: [Guest]) -> List<Text> {
 
       ["Exit {guests[who].name}. {action}", "{picture(loads)}  {description(heard)}"]
     }
+    :move(who, route) => [
+      "Now {guests[who].name} moves from seat {route.from} to {route.to}.",
+      "{picture(loads)}  {description(heard)}",
+    ]
   }
 }
 

@@ -17,7 +17,7 @@ data Options {
   // a guest, as in crab, crab@40 or Maud@60,weight=20,softness=10
   guests: List<Text>,
   seed: Int?,               // let this number invite the guests
-  script: cli.FileOrDash?,  // a file of directions that say who comes and goes
+  script: cli.FileOrDash?,  // a file of directions that say who comes, goes and moves
   tempo: tune.Tempo = 180,  // beats a minute
 }
   where script is none or (seed is none and guests.is_empty()),

@@ -215,3 +215,19 @@ test "the crab leaves, and comes back after a long pause" with scenarios {
     expect run_script(script) == CommandResult { stdout: encore_list.utf8_lossy() }
   })
 }
+
+test "a guest who is moved sounds like one who entered there" with scenarios {
+  with_tool(() => {
+    entered = recording_of("-t A2 -g crab@20")
+    ran = run_script("enter crab\nmove CRAB@20", "-t A2 -o b.wav")
+    expect ran.stdout.contains(
+      " 0:03  Now crab moves from seat 88 to 20.\n       ><(((\">---O----------------*  a clang"
+    )
+
+    // Both end with the crab's twang, a wait of 1.5 s and the opening.
+    moved = read_file_bytes("b.wav") else panic("it was just written")
+    twang_size = 2 * (14_700 + 44_100)
+    expect moved.ends_with(entered.last_items(2 * twang_size + 2 * 66_150))
+    expect moved.size == entered.size + 2 * 22_050 + twang_size
+  })
+}

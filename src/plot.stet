@@ -1,9 +1,12 @@
-// Who comes and goes, and in what order. A plot can only be built from events that can happen.
+// Who comes, goes and moves, and in what order. A plot can only be built from events that can
+// happen.
 import ./guest { Guest }
-import ./stalk { Load }
+import ./stalk { Load, Seat }
 
 // Each holds a position in the list of guests.
-pub type Event = opening | arrival(Size, Load) | departure(Size)
+pub type Event = opening | arrival(Size, Load) | departure(Size) | move(Size, Route)
+
+pub data Route { from: Seat, to: Seat }
 
 // `pause` is in samples, and replaces the one that she would leave after the event.
 pub data Cue { event: Event, pause: Size? = none }
@@ -49,6 +52,15 @@ pub fn Plot.exit(edit self, who: Size, pause: Size? = none) {
   @cues.push(cue)
 }
 
+pub fn Plot.move(edit self, who: Size, to: Seat, pause: Size? = none) {
+  require @is_aboard(who)
+
+  load = @places[who] else panic("the guest is aboard")
+  cue = Cue { event: :move(who, Route { from: load.seat, to }), pause }
+  follow(edit @places, cue.event)
+  @cues.push(cue)
+}
+
 // Those still aboard leave, earliest first.
 pub fn Plot.finish(edit self) {
   claim aboard(@places).is_empty()
@@ -76,8 +88,11 @@ fn follow(edit places: Places, event: Event) {
     :opening => {}
     :arrival(_, load) => places.push(load)
     :departure(who) => places[who] = none
+    :move(who, route) => places[who] = seated(places[who], route.to)
   }
 }
+
+fn seated(place: Load?, seat: Seat) -> Load? { place.map(load => Load { ..load, seat }) }
 
 // What's on the stalk.
 pub fn aboard(places: [Load?]) -> List<Load> { places.filter_map(place => place) }
@@ -92,6 +107,7 @@ pub spec fn changed_by(event: Event, places: [Load?]) -> [Load?] {
     :opening => places
     :arrival(_, load) => places + [some(load)]
     :departure(who) => with_place(places, who, none)
+    :move(who, route) => with_seat(places, who, route.to)
   }
 }
 
@@ -99,11 +115,18 @@ pub spec fn with_place(places: [Load?], who: Int, place: Load?) -> [Load?] {
   if 0 <= who < places.size { places[..who] + [place] + places[who + 1..] } else { places }
 }
 
-// Only the next guest can come, and only one who is aboard can leave.
+pub spec fn with_seat(places: [Load?], who: Size, seat: Seat) -> [Load?] {
+  if who >= places.size { return places }
+  load = places[who] else return places
+  with_place(places, who, Load { grams: load.grams, softness: load.softness, seat })
+}
+
+// Only the next guest can come, and only one who is aboard can leave, or move from where it sits.
 pub spec fn can_happen(event: Event, places: [Load?], guests: [Guest]) -> Bool {
   match event {
     :opening => false
     :arrival(who, load) => who == places.size and who < guests.size and load == guests[who].load
     :departure(who) => who < places.size and places[who] is not none
+    :move(who, route) => who < places.size and places[who]?.seat == route.from
   }
 }

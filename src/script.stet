@@ -10,6 +10,7 @@ pub type Problem =
   | not_a_direction(Text)
   | bad_guest(GuestError)
   | not_aboard(Text)
+  | no_seat
   | bad_pause
   | second_pause
   | last_pause
@@ -18,9 +19,10 @@ pub Mistake is Shown {
   fn text(self) -> Text {
     message = match @problem {
       :not_utf8 => "a script has to be UTF-8"
-      :not_a_direction(word) => "expected enter, exit or pause, but found '{word}'"
+      :not_a_direction(word) => "expected enter, exit, move or pause, but found '{word}'"
       :bad_guest(error) => "{error}"
       :not_aboard(name) => "nobody called '{name}' is aboard"
+      :no_seat => "expected NAME@SEAT, as in crab@40"
       :bad_pause => "a pause is from 0.1 to 60 seconds, written like 2, 0.5 or 1.25"
       :second_pause => "a pause can't follow another"
       :last_pause => "a pause can't end the script"
@@ -70,6 +72,7 @@ fn Director.follow(edit self, line: [u8]) {
   match word {
     "enter" => @enter(rest)
     "exit" => @exit(rest)
+    "move" => @move(rest)
     "pause" if @pause is not none => fail Problem.second_pause
     "pause" => @pause = parse_pause(rest) else fail Problem.bad_pause
     else => fail Problem.not_a_direction(word)
@@ -86,6 +89,13 @@ fn Director.exit(edit self, name: Str) {
   edit namesakes = @namesakes.get(guest.key_of(name)) else fail Problem.not_aboard(name)
   who = namesakes.pop_front() else fail Problem.not_aboard(name)
   @plot.exit(who, @pause.take())
+}
+
+fn Director.move(edit self, text: Str) {
+  (written_name, some(digits)) = text.cut('@') else fail Problem.no_seat
+  name = written_name.trim()
+  who = @namesakes.get(guest.key_of(name))?.first() else fail Problem.not_aboard(name)
+  @plot.move(who, guest.parse_seat(digits), @pause.take())
 }
 
 // Reads seconds, with two decimals at most, and returns samples.

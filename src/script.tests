@@ -1,4 +1,4 @@
-import ./plot { Event }
+import ./plot { Event, Route }
 
 fn events_of(script: Str) -> List<Event> { parse(script).cues[1..].map(cue => cue.event) }
 
@@ -28,13 +28,34 @@ test "a name means the earliest of those aboard" {
 }
 
 test "a mistake is explained" {
-  expect mistake_in("dance crab") == "line 1: expected enter, exit or pause, but found 'dance'"
+  expect mistake_in("dance crab")
+    == "line 1: expected enter, exit, move or pause, but found 'dance'"
   expect mistake_in("enter") == "line 1: a guest needs a name that can be printed"
   expect mistake_in("enter crab,weight=0")
     == "line 1: a weight is a whole number of grams from 1 to 500"
   expect mistake_in(concat(["#", [0xff], "\nenter ", [0xff]])) == "line 2: a script has to be UTF-8"
   wrong = each("exit", "exit limpet", "exit crab@88", "exitcrab", "Exit crab", "exit crab # Bye.")
   expect mistake_in("enter crab\n{wrong}").starts_with("line 2: ")
+}
+
+test "a move keeps a guest's place in the order, and may be to the seat that it has" {
+  expect events_of(
+    "enter crab@30\nenter crab\nmove CRAB @ 95\nmove crab@95\nexit crab\nmove crab@1"
+  )[2..]
+    == [
+      :move(0, Route { from: 30, to: 95 }),
+      :move(0, Route { from: 95, to: 95 }),
+      :departure(0),
+      :move(1, Route { from: 88, to: 1 }),
+    ]
+}
+
+test "a move needs a guest who is aboard, and a seat" {
+  expect mistake_in("enter crab\nmove crab") == "line 2: expected NAME@SEAT, as in crab@40"
+  expect mistake_in("enter crab\nmove crab@{each("", "0", "101", "4@5", "40,weight=9")}")
+    == "line 2: a seat is a whole number from 1 (the root) to 100 (the tip)"
+  expect mistake_in("enter crab\n\n# He has gone by then.\nexit crab\nmove crab@40\ndance\n")
+    == "line 5: nobody called 'crab' is aboard"
 }
 
 test "a pause belongs to the next direction alone" {
@@ -68,5 +89,5 @@ test "a pause needs another kind of direction after it" {
 
 test "no bytes make the reader panic" (bytes: List<u8>, text: Text) {
   _ = mistake_in(bytes)
-  _ = mistake_in("enter crab\n{each("", "enter ", "exit ", "pause ")}{text}")
+  _ = mistake_in("enter crab\n{each("", "enter ", "exit ", "move ", "move crab@", "pause ")}{text}")
 }
