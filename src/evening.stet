@@ -71,7 +71,26 @@ fn usual_pause(event: Event, is_bare: Bool) -> Size {
   }
 }
 
+// The stalk as it ends up.
 pub fn Scene.loads(self) -> List<Load> { aboard(@places) }
+
+// The stalk during one note. Only a guest who creeps is anywhere but where it ends up.
+pub fn Scene.loads_during(self, note: Size) -> List<Load> {
+  require note < @notes.size
+
+  claim if @event is :move(who, route) and route.is_creep {
+    result == aboard(plot.with_seat(@places, who, route.seat_after(note + 1, @notes.size)))
+  } else {
+    result == @loads()
+  }
+
+  var places = @places
+  if @event is :move(who, route) and route.is_creep {
+    plot.reseat(edit places, who, route.seat_after(note + 1, @notes.size))
+  }
+
+  aboard(places)
+}
 
 // In samples, with the pause.
 pub fn Scene.length(self) -> Int { @pause + @notes.sum(note => note.ring + note.silence) }

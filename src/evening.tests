@@ -34,3 +34,21 @@ test "a guest can leave out of turn, and the evening goes on after the stalk is 
   expect scenes.map(scene => scene.notes.size) == [2, 2, 2, 1, 2, 2, 2]
   expect scenes[3].pause == 13_230 and scenes[4].pause == 66_150
 }
+
+fn seats_of_creep(from: Int, to: stalk.Seat, call: Str) -> List<Int> {
+  var story = Plot.of([guest.parse("limpet"), guest.parse("crab@{from}")])
+  story.move(1, to, is_creep: true)
+  scene = Evening(story, tune.parse(call, 60)).scene(3)
+  List.filled_by(scene.notes.size, note => {
+    expect scene.loads_during(note)[0].seat == 70
+    Int(scene.loads_during(note)[1].seat)
+  })
+}
+
+test "a creep takes a step for each note, rounded toward the old seat" {
+  expect seats_of_creep(88, 20, each("A2 E3 A3", "A2 - E3 . A3 -")) == [66, 43, 20]
+  expect seats_of_creep(20, 88, "A2 E3 A3") == [42, 65, 88]
+  expect seats_of_creep(50, 49, "A2 A2 A2") == [50, 50, 49]
+  expect seats_of_creep(60, 60, "A2 E3") == [60, 60]
+  expect seats_of_creep(1, 100, "A2 - .") == [100]
+}

@@ -57,10 +57,13 @@ fn lines_of(scene: Scene, guests: [Guest]) -> List<Text> {
 
       ["Exit {guests[who].name}. {action}", "{picture(loads)}  {description(heard)}"]
     }
-    :move(who, route) => [
-      "Now {guests[who].name} moves from seat {route.from} to {route.to}.",
-      "{picture(loads)}  {description(heard)}",
-    ]
+    :move(who, route) => {
+      verb = if route.is_creep { "creeps" } else { "moves" }
+      [
+        "Now {guests[who].name} {verb} from seat {route.from} to {route.to}.",
+        "{picture(loads)}  {description(heard)}",
+      ]
+    }
   }
 }
 

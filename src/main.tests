@@ -231,3 +231,26 @@ test "a guest who is moved sounds like one who entered there" with scenarios {
     expect moved.size == entered.size + 2 * 22_050 + twang_size
   })
 }
+
+const creep_lists: [u8] = embed "../test/creep_lists.txt"
+
+test "moves and creeps are listed, under the names that the guests came with" with scenarios {
+  with_tool(() => {
+    alone = run_script(
+      "enter crab\ncreep crab@20\npause 0.1\nmove crab@100\npause 12\nexit crab\n",
+      "-t 'A2 - E3 . A3' --tempo 120",
+    )
+    script = """
+      enter crab@30
+      enter Aunt Maud@60,weight=20,softness=10
+      enter crab@90,weight=10
+      move CRAB@95
+      creep aunt-maud@60
+      exit crab
+      move crab@10
+      """
+    together = run_command("--script - -t 'A2 E3'", input: script)
+    expect alone.exit_code == 0 and together.exit_code == 0
+    expect alone.stdout + together.stdout == creep_lists.utf8_lossy()
+  })
+}

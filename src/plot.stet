@@ -6,7 +6,21 @@ import ./stalk { Load, Seat }
 // Each holds a position in the list of guests.
 pub type Event = opening | arrival(Size, Load) | departure(Size) | move(Size, Route)
 
-pub data Route { from: Seat, to: Seat }
+// A creep is a move that's made while she plays.
+pub data Route { from: Seat, to: Seat, is_creep: Bool = false }
+
+// Where a guest has got to after some of its steps.
+pub fn Route.seat_after(self, step: Size, steps: Size) -> Seat {
+  require 1 <= step <= steps
+
+  // It's step/steps of the way there, rounded toward its old seat.
+  claim min(@from, @to) <= result <= max(@from, @to)
+  claim (result - @from).abs() * steps <= (@to - @from).abs() * step
+  claim (@to - @from).abs() * step < ((result - @from).abs() + 1) * steps
+  claim if step == steps { result == @to }
+
+  @from + (@to - @from) * step / steps
+}
 
 // `pause` is in samples, and replaces the one that she would leave after the event.
 pub data Cue { event: Event, pause: Size? = none }
@@ -52,11 +66,11 @@ pub fn Plot.exit(edit self, who: Size, pause: Size? = none) {
   @cues.push(cue)
 }
 
-pub fn Plot.move(edit self, who: Size, to: Seat, pause: Size? = none) {
+pub fn Plot.move(edit self, who: Size, to: Seat, is_creep: Bool, pause: Size? = none) {
   require @is_aboard(who)
 
   load = @places[who] else panic("the guest is aboard")
-  cue = Cue { event: :move(who, Route { from: load.seat, to }), pause }
+  cue = Cue { event: :move(who, Route { from: load.seat, to, is_creep }), pause }
   follow(edit @places, cue.event)
   @cues.push(cue)
 }
@@ -88,11 +102,15 @@ fn follow(edit places: Places, event: Event) {
     :opening => {}
     :arrival(_, load) => places.push(load)
     :departure(who) => places[who] = none
-    :move(who, route) => places[who] = seated(places[who], route.to)
+    :move(who, route) => reseat(edit places, who, route.to)
   }
 }
 
-fn seated(place: Load?, seat: Seat) -> Load? { place.map(load => Load { ..load, seat }) }
+pub fn reseat(edit places: Places, who: Size, seat: Seat) {
+  claim places == with_seat(old places, who, seat)
+
+  if edit places[who] is some(load) { load.seat = seat }
+}
 
 // What's on the stalk.
 pub fn aboard(places: [Load?]) -> List<Load> { places.filter_map(place => place) }

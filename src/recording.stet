@@ -58,17 +58,24 @@ fn write_scene(scene: Scene, edit file: Written, add: fn([u8]) fails io.Error) {
   claim if succeeds { file == old file + wav.bytes_of(sound_in(scene)) }
 
   write_silence(scene.pause, edit file, add)
-  partials = stalk.partials(scene.loads())
+  var loads = scene.loads(), partials = stalk.partials(loads)
   for at, note in scene.notes {
-    invariant file
-      == old file + wav.bytes_of(silence(scene.pause) + playing(scene.loads(), scene.notes[..at]))
+    invariant file == old file + wav.bytes_of(silence(scene.pause) + notes_in(scene, at))
+    invariant stalk.partials(loads) returns _ and identical(partials, stalk.partials(loads))
+
+    // Finding the partials is slow, so it's only done again if a guest has crept.
+    current = scene.loads_during(at)
+    if current != loads {
+      loads = current
+      partials = stalk.partials(loads)
+    }
 
     ring = twang.twang(partials, note.hertz(), note.ring)
     put(wav.encode(ring), edit file, add)
     write_silence(note.silence, edit file, add)
 
-    spec earlier = silence(scene.pause) + playing(scene.loads(), scene.notes[..at])
-    prove ring == ring_of(scene.loads(), note)
+    spec earlier = silence(scene.pause) + notes_in(scene, at)
+    prove ring == ring_of(scene.loads_during(at), note)
     proof wav.bytes_join(earlier + ring, silence(note.silence))
   }
 }
@@ -120,8 +127,19 @@ spec fn sound_before(dinner: Evening, scenes: Int) -> [i16] {
   sound_before(dinner, scenes - 1) + sound_in(dinner.scene(scenes - 1))
 }
 
-spec fn sound_in(scene: Scene) -> [i16] {
-  silence(scene.pause) + playing(scene.loads(), scene.notes)
+spec fn sound_in(scene: Scene) -> [i16] { silence(scene.pause) + notes_in(scene, scene.notes.size) }
+
+// The scene's first notes, each on the stalk as it is just then.
+spec fn notes_in(scene: Scene, count: Int) -> [i16] {
+  claim if 0 <= count <= scene.notes.size {
+    result.size == scene.notes[..count].sum(note => note.ring + note.silence)
+  }
+
+  claim is_within_peak(result)
+
+  if count <= 0 or count > scene.notes.size { return [] }
+  last = scene.notes[count - 1]
+  notes_in(scene, count - 1) + ring_of(scene.loads_during(count - 1), last) + silence(last.silence)
 }
 
 spec fn playing(loads: [Load], notes: [Note]) -> [i16] {

@@ -1,5 +1,6 @@
 import ./guest { Guest }
 import ./plot { Plot }
+import ./script
 
 type Brief = Int where 0 <= it <= 300
 type Key = Int where 24 <= it <= 95
@@ -34,4 +35,18 @@ test "the file is the header, and then each scene's pause and notes" (
   }
 
   expect file_of(dinner) == wav.header(44_100, samples.size) + wav.encode(samples)
+}
+
+test "each note of a creep is the twang of a guest who sits there" {
+  call = tune.parse("A2 - E3 . A3", 1000)
+  dinner = Evening(script.parse("enter crab\ncreep crab@20"), call)
+  var samples = List.filled(22_050, i16(0))
+  for at, seat in [66, 43, 20] {
+    partials = stalk.partials([guest.parse("crab@{seat}").load])
+    samples.extend(twang.twang(partials, call[at].hertz(), call[at].ring))
+    samples.grow_by(call[at].silence, 0)
+  }
+
+  start = 44 + 2 * (dinner.scene(0).length() + dinner.scene(1).length())
+  expect file_of(dinner)[start..].starts_with(wav.encode(samples))
 }

@@ -19,7 +19,7 @@ pub Mistake is Shown {
   fn text(self) -> Text {
     message = match @problem {
       :not_utf8 => "a script has to be UTF-8"
-      :not_a_direction(word) => "expected enter, exit, move or pause, but found '{word}'"
+      :not_a_direction(word) => "expected enter, exit, move, creep or pause, but found '{word}'"
       :bad_guest(error) => "{error}"
       :not_aboard(name) => "nobody called '{name}' is aboard"
       :no_seat => "expected NAME@SEAT, as in crab@40"
@@ -72,7 +72,8 @@ fn Director.follow(edit self, line: [u8]) {
   match word {
     "enter" => @enter(rest)
     "exit" => @exit(rest)
-    "move" => @move(rest)
+    "move" => @move(rest, is_creep: false)
+    "creep" => @move(rest, is_creep: true)
     "pause" if @pause is not none => fail Problem.second_pause
     "pause" => @pause = parse_pause(rest) else fail Problem.bad_pause
     else => fail Problem.not_a_direction(word)
@@ -91,11 +92,11 @@ fn Director.exit(edit self, name: Str) {
   @plot.exit(who, @pause.take())
 }
 
-fn Director.move(edit self, text: Str) {
+fn Director.move(edit self, text: Str, is_creep: Bool) {
   (written_name, some(digits)) = text.cut('@') else fail Problem.no_seat
   name = written_name.trim()
   who = @namesakes.get(guest.key_of(name))?.first() else fail Problem.not_aboard(name)
-  @plot.move(who, guest.parse_seat(digits), @pause.take())
+  @plot.move(who, guest.parse_seat(digits), is_creep, @pause.take())
 }
 
 // Reads seconds, with two decimals at most, and returns samples.

@@ -29,7 +29,7 @@ test "a name means the earliest of those aboard" {
 
 test "a mistake is explained" {
   expect mistake_in("dance crab")
-    == "line 1: expected enter, exit, move or pause, but found 'dance'"
+    == "line 1: expected enter, exit, move, creep or pause, but found 'dance'"
   expect mistake_in("enter") == "line 1: a guest needs a name that can be printed"
   expect mistake_in("enter crab,weight=0")
     == "line 1: a weight is a whole number of grams from 1 to 500"
