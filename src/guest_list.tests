@@ -1,3 +1,4 @@
+import ./script
 import ./tune
 
 type FewLoads = List<Load> where it.size <= 4
@@ -15,4 +16,11 @@ test "each guest enters once and exits once, in the order that they came" (loads
 
   expect moves == guests.map(one => "Enter {one.name}") + guests.map(one => "Exit {one.name}")
   expect page.count("Inedible: ") == guests.size
+}
+
+test "identical guests are each listed once, and each leaves once" {
+  story = script.parse("enter crab\nenter crab\nmove crab@88\nexit crab\nenter crab")
+  page = text(Evening(story, tune.parse("A2", 60)))
+  expect ["Enter crab", "Inedible: ", "Exit crab"].map(words => page.count(words)) == [3, 3, 3]
+  expect page.ends_with("Guests: 3. Edible: 0.\n")
 }

@@ -50,3 +50,26 @@ test "each note of a creep is the twang of a guest who sits there" {
   start = 44 + 2 * (dinner.scene(0).length() + dinner.scene(1).length())
   expect file_of(dinner)[start..].starts_with(wav.encode(samples))
 }
+
+// The sound of the scene that ends a script, without its pause.
+fn last_playing(directions: Str) -> List<u8> {
+  story = script.parse(directions)
+  scene = Evening(story, tune.parse("A2", 1000)).scene(story.cues.size - 1)
+  var bytes = List<u8>(), file: Written = proof_only([])
+  write_scene(scene, edit file, piece => bytes.extend(piece))
+  bytes.split_off(2 * scene.pause)
+}
+
+fn entrance(name: Str, load: Load, seat: Int) -> Text {
+  "enter {name}@{seat},weight={load.grams},softness={load.softness}\n"
+}
+
+test "the same guests in the same seats sound the same, however they got there" (a: Load, b: Load) {
+  direct = entrance("a", a, a.seat) + entrance("b", b, b.seat)
+  roundabout = entrance("b", b, a.seat)
+    + "enter sponge\n"
+    + entrance("a", a, b.seat)
+    + "move a@{a.seat}\nexit sponge\ncreep b@{b.seat}\n"
+  expect last_playing(roundabout) == last_playing(direct)
+  expect last_playing(roundabout + "exit a\nexit b") == last_playing("")
+}

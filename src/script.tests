@@ -1,4 +1,7 @@
+import ./evening { Evening }
 import ./plot { Event, Route }
+import ./stalk { Load, Seat }
+import ./tune
 
 fn events_of(script: Str) -> List<Event> { parse(script).cues[1..].map(cue => cue.event) }
 
@@ -90,4 +93,113 @@ test "a pause needs another kind of direction after it" {
 test "no bytes make the reader panic" (bytes: List<u8>, text: Text) {
   _ = mistake_in(bytes)
   _ = mistake_in("enter crab\n{each("", "enter ", "exit ", "move ", "move crab@", "pause ")}{text}")
+}
+
+// With so few names, guests often share one.
+table Name | entered: Str | called: Str {
+  maud     | "Aunt Maud"  | "aunt_MAUD"
+  bob      | "Bob"        | "bob"
+}
+
+type Hundredths = Int where 10 <= it <= 6000
+
+type Step =
+  | enter(Name, Load)
+  | exit(Name)
+  | move(Name, Seat)
+  | creep(Name, Seat)
+  | pause(Hundredths)
+
+fn line_of(step: Step) -> Text {
+  match step {
+    :enter(name, load) =>
+      "enter {name.entered}@{load.seat},weight={load.grams},softness={load.softness}"
+    :exit(name) => "exit {name.called}"
+    :move(name, seat) => "move {name.called}@{seat}"
+    :creep(name, seat) => "creep {name.called}@{seat}"
+    :pause(time) => "pause {time / 100}.{(time % 100).zero_pad(2)}"
+  }
+}
+
+// A pause in samples, and then what's on the stalk for each note.
+data Playing { pause: Int, stalks: List<List<Load>> }
+
+// The ticket's rules, written plainly, for a tune of three notes.
+type Model {
+  sitters: List<(Name, Load)> = [],
+  pause: Int? = none,
+  played: List<Playing> = [Playing { pause: 8820, stalks: [[], [], []] }],
+}
+
+fn Model.stalk(self) -> List<Load> { @sitters.map(sitter => sitter.1) }
+
+fn Model.earliest(self, name: Name) -> Int? { @sitters.find_where(sitter => sitter.0 == name) }
+
+fn Model.play(edit self, usual_pause: Int, take stalks: List<List<Load>>) {
+  pause = @pause.take() else usual_pause
+  @played.push(Playing { pause, stalks })
+}
+
+fn Model.allows(self, step: Step) -> Bool {
+  match step {
+    :enter(_, _) => true
+    :exit(name) | :move(name, _) | :creep(name, _) => @earliest(name) is not none
+    :pause(_) => @pause is none
+  }
+}
+
+fn Model.follow(edit self, step: Step) {
+  match step {
+    :enter(name, load) => {
+      @sitters.push((name, load))
+      @play(22_050 + 2205 * load.grams.isqrt(), List.filled(3, @stalk()))
+    }
+    :exit(name) => {
+      _ = @sitters.remove(@earliest(name) else panic("it's allowed"))
+      if @sitters.is_empty() { @play(66_150, [[], [], []]) } else { @play(13_230, [@stalk()]) }
+    }
+    :move(name, to) | :creep(name, to) => {
+      at = @earliest(name) else panic("it's allowed")
+      from: Int = @sitters[at].1.seat
+      var stalks = List<List<Load>>()
+      for k in 1..=3 {
+        way = if step is :creep(_, _) { (to - from).abs() * k / 3 } else { (to - from).abs() }
+        @sitters[at].1.seat = if to < from { from - way } else { from + way }
+        stalks.push(@stalk())
+      }
+
+      @play(22_050, stalks)
+    }
+    :pause(time) => @pause = 441 * time
+  }
+}
+
+test "any script is played as a plain model plays it" (steps: List<Step>) {
+  var model = Model {}, script = "", line_number = 1
+  for step in steps {
+    if not model.allows(step) {
+      expect mistake_in("{script}{line_of(step)}\ndance").starts_with("line {line_number}: ")
+      continue
+    }
+
+    model.follow(step)
+    script.add("{line_of(step)}\n")
+    line_number += 1
+  }
+
+  if model.pause is not none {
+    expect mistake_in(script) == "line {line_number - 1}: a pause can't end the script"
+    last = Step.enter(:bob, Load { grams: 1, softness: 0, seat: 1 })
+    model.follow(last)
+    script.add(line_of(last))
+  }
+
+  while not model.sitters.is_empty() { model.follow(:exit(model.sitters[0].0)) }
+
+  dinner = Evening(parse(script), tune.parse("A2 - E3 . A3", 60))
+  expect model.played == List.filled_by(dinner.scene_count(), at => {
+    scene = dinner.scene(at)
+    stalks = List.filled_by(scene.notes.size, note => scene.loads_during(note))
+    Playing { pause: scene.pause, stalks }
+  })
 }
