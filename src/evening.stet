@@ -1,6 +1,8 @@
 // What she plays, and the comic timing. She plays the tune alone, and again after each arrival or
 // move. After a departure she tries one hopeful note, unless the stalk is bare and she can play the
 // whole tune as it was.
+part evening_proof
+
 import ./guest { Guest }
 import ./plot { Cue, Event, Places, Plot, aboard }
 import ./stalk { Load }
@@ -16,9 +18,14 @@ const tenth = sample_rate / 10
 pub type Evening { pub readonly plot: Plot, pub readonly call: Tune }
   claim aboard(@plot.places).is_empty()
 
-pub fn Evening.new(take plot: Plot, take call: Tune) -> Evening {
-  plot.finish()
-  Evening { plot, call }
+pub fn Evening.new(take story: Plot, take call: Tune) -> Evening {
+  // Those still aboard leave, earliest first.
+  claim result.call == call and result.plot.guests == (old story).guests
+  claim result.plot.cues
+    == (old story).cues + plot.departures((old story).places, (old story).places.size)
+
+  story.finish()
+  Evening { plot: story, call }
 }
 
 pub fn Evening.scene_count(self) -> Int { @plot.cues.size }
@@ -32,7 +39,7 @@ pub fn Evening.scene(self, at: Size) -> Scene {
 
   // It opens and closes on a bare stalk, and on a bare stalk she always plays the whole tune.
   claim if at == 0 or at == @scene_count() - 1 { result.loads().is_empty() }
-  claim if result.loads().is_empty() { result.notes == @call }
+  claim if result.loads().is_empty() { result.notes == @call and result.event is not :move(_, _) }
   claim if at == 0 { result.event is :opening and result.pause == sample_rate / 5 }
 
   // Each guest gets the whole tune, and a pause of 0.55 to 1.6 s unless the script chose another.
@@ -122,6 +129,11 @@ pub proof fn all_come_and_then_all_leave(guests: List<Guest>, call: Tune, at: Si
     dinner.scene_count() == 1 + 2 * guests.size
       and is_usual(dinner.scene(at), guests, at)
       and dinner.plot.cues[at].pause is none
+  }
+
+  if Plot.of(guests) returns arrivals and Evening(arrivals, call) returns dinner {
+    everyone_departs(arrivals.places, guests.size)
+    usual_scene(dinner, guests, at)
   }
 }
 

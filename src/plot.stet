@@ -44,6 +44,12 @@ pub fn Plot.new() -> Plot {
 
 // The guests come one after another.
 pub fn Plot.of(guests: [Guest]) -> Plot {
+  claim result.guests == guests and result.cues.size == 1 + guests.size
+  claim result.places == guests.map(guest => some(guest.load))
+  claim every who, guest in guests {
+    result.cues[1 + who] == Cue { event: :arrival(who, guest.load) }
+  }
+
   var plot = Plot.new()
   for guest in guests { plot.enter(guest) }
   plot
@@ -77,9 +83,15 @@ pub fn Plot.move(edit self, who: Size, to: Seat, is_creep: Bool, pause: Size? = 
 
 // Those still aboard leave, earliest first.
 pub fn Plot.finish(edit self) {
-  claim aboard(@places).is_empty()
+  claim aboard(@places).is_empty() and @guests == old @guests
+  claim @cues == old @cues + departures(old @places, @guests.size)
 
   for who in 0..@guests.size {
+    invariant @guests == old @guests and @cues == old @cues + departures(old @places, who)
+    invariant every at, place in @places {
+      place == if at < who { none } else { (old @places)[at] }
+    }
+
     if @is_aboard(who) { @exit(who) }
   }
 }
@@ -88,10 +100,16 @@ pub fn Plot.finish(edit self) {
 pub fn Plot.places_at(self, at: Size) -> Places {
   require at < @cues.size
 
+  claim never panics
   claim result == places_of(@cues[..at + 1])
 
   var places = Places()
-  for cue in @cues[..at + 1] { follow(edit places, cue.event) }
+  for done, cue in @cues[..at + 1] {
+    invariant places == places_of(@cues[..done])
+
+    follow(edit places, cue.event)
+  }
+
   places
 }
 
@@ -114,6 +132,13 @@ pub fn reseat(edit places: Places, who: Size, seat: Seat) {
 
 // What's on the stalk.
 pub fn aboard(places: [Load?]) -> List<Load> { places.filter_map(place => place) }
+
+// The departures of those who are aboard, among the first `count` to have come.
+pub spec fn departures(places: [Load?], count: Size) -> [Cue] {
+  if count == 0 or count > places.size { return [] }
+  departures(places, count - 1)
+    + if places[count - 1] is none { [] } else { [Cue { event: :departure(count - 1) }] }
+}
 
 pub spec fn places_of(cues: [Cue]) -> [Load?] {
   last = cues.last() else return []

@@ -6,6 +6,8 @@ proof fn the_opening_returns(dinner: Evening) {
 
   last = dinner.scene_count() - 1
   opening = playing([], dinner.call)
+  a_bare_stalk_plays_the_opening(dinner, 0)
+  a_bare_stalk_plays_the_opening(dinner, last)
   prove sound_before(dinner, 1) == silence(sample_rate / 5) + opening
   sound_only_grows(dinner, 1, last + 1)
   rest = sound_of(dinner)[sound_before(dinner, 1).size..]
@@ -14,6 +16,23 @@ proof fn the_opening_returns(dinner: Evening) {
   earlier = sound_before(dinner, last) + silence(dinner.scene(last).pause)
   prove sound_of(dinner) == earlier + opening
   wav.bytes_join(earlier, opening)
+}
+
+proof fn a_bare_stalk_plays_the_opening(dinner: Evening, at: Size) {
+  require at < dinner.scene_count(), dinner.scene(at).loads().is_empty()
+
+  claim sound_in(dinner.scene(at)) == silence(dinner.scene(at).pause) + playing([], dinner.call)
+
+  scene = dinner.scene(at)
+  a_still_stalk_plays_alike(scene, scene.notes.size)
+}
+
+proof fn a_still_stalk_plays_alike(scene: Scene, count: Size) {
+  require count <= scene.notes.size, scene.event is not :move(_, _)
+
+  claim notes_in(scene, count) == playing(scene.loads(), scene.notes[..count])
+
+  if count > 0 { a_still_stalk_plays_alike(scene, count - 1) }
 }
 
 proof fn sound_only_grows(dinner: Evening, few: Int, many: Int) {
