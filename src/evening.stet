@@ -11,6 +11,7 @@ import ./twang { sample_rate }
 
 // After the event, she's silent for `pause` samples, and then plays with the guests in `places`.
 pub data Scene { event: Event, pause: Size, places: Places, notes: List<Note> }
+  where if event is :move(who, _) { who < places.size } else { true }
 
 const tenth = sample_rate / 10
 
@@ -85,6 +86,7 @@ pub fn Scene.loads(self) -> List<Load> { aboard(@places) }
 pub fn Scene.loads_during(self, note: Size) -> List<Load> {
   require note < @notes.size
 
+  claim never panics
   claim if @event is :move(who, route) and route.is_creep {
     result == aboard(plot.with_seat(@places, who, route.seat_after(note + 1, @notes.size)))
   } else {
@@ -117,6 +119,28 @@ pub proof fn only_the_named_guest_moves(dinner: Evening, at: Size) {
       :move(who, route) => before.places[who]?.seat == route.from
         and now.places == plot.with_seat(before.places, who, route.to)
     }
+  }
+}
+
+pub proof fn each_guest_comes_and_leaves_once(dinner: Evening, who: Size) {
+  require who < dinner.plot.guests.size
+
+  claim plot.arrivals_of(who, dinner.plot.cues) == 1 and plot.exits_of(who, dinner.plot.cues) == 1
+}
+
+// Whatever has gone before, an arrival raises none of the partials that are sounded.
+pub proof fn no_arrival_raises_the_pitch(dinner: Evening, at: Size) {
+  require 1 <= at < dinner.scene_count(), dinner.scene(at).event is :arrival(_, _)
+
+  claim if stalk.partials(dinner.scene(at - 1).loads()) returns light
+      and stalk.partials(dinner.scene(at).loads()) returns heavy {
+    heavy.size == light.size
+      and every rank in 0..light.size { heavy[rank].pitch <= light[rank].pitch }
+  }
+
+  only_the_named_guest_moves(dinner, at)
+  if dinner.scene(at).event is :arrival(_, load) {
+    stalk.an_arrival_raises_no_partial(dinner.scene(at - 1).loads(), dinner.scene(at).loads(), load)
   }
 }
 

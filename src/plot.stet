@@ -38,6 +38,14 @@ pub type Plot {
   claim @places == places_of(@cues) and @places.size == @guests.size
   claim every at in 1..@cues.size { can_happen(@cues[at].event, places_of(@cues[..at]), @guests) }
 
+  // Each guest has come once, and has left once unless it's still aboard.
+  claim every who: Size {
+    arrivals_of(who, @cues) == if who < @places.size { 1 } else { 0 }
+  }
+  claim every who: Size {
+    exits_of(who, @cues) == if who < @places.size and @places[who] is none { 1 } else { 0 }
+  }
+
 pub fn Plot.new() -> Plot {
   Plot { guests: [], cues: [Cue { event: :opening }], places: [] }
 }
@@ -132,6 +140,14 @@ pub fn reseat(edit places: Places, who: Size, seat: Seat) {
 
 // What's on the stalk.
 pub fn aboard(places: [Load?]) -> List<Load> { places.filter_map(place => place) }
+
+pub spec fn arrivals_of(who: Size, cues: [Cue]) -> Int {
+  cues.count(cue => cue.event is :arrival(one, _) and one == who)
+}
+
+pub spec fn exits_of(who: Size, cues: [Cue]) -> Int {
+  cues.count(cue => cue.event is :departure(one) and one == who)
+}
 
 // The departures of those who are aboard, among the first `count` to have come.
 pub spec fn departures(places: [Load?], count: Size) -> [Cue] {

@@ -178,3 +178,15 @@ pub proof fn only_the_loads_are_heard(one: Evening, other: Evening) {
 
   scenes_sound_alike(one, other, one.scene_count())
 }
+
+// Whenever the stalk is bare, the opening returns sample for sample, after that scene's pause.
+pub proof fn the_opening_returns_whenever_bare(dinner: Evening, at: Size) {
+  require at < dinner.scene_count(), dinner.scene(at).loads().is_empty()
+
+  claim (
+    sound_before(dinner, at) + silence(dinner.scene(at).pause) + playing([], dinner.call)
+  ).is_prefix_of(sound_of(dinner))
+
+  a_bare_stalk_plays_the_opening(dinner, at)
+  sound_only_grows(dinner, at + 1, dinner.scene_count())
+}
