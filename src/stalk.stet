@@ -184,12 +184,13 @@ fn partials_in(plane: Plane, loads: [Load], count: Size) -> List<Partial> {
 
   bare_rate = resonance.rate_of(weights_in(plane, []), 0)
   weights = weights_in(plane, loads)
+  jelly = jelly_in(plane, loads)
   List.filled_by(count, mode => {
     rate = resonance.rate_of(weights, mode)
     pitch = (F64(rate) / F64(bare_rate)).sqrt()
     swings = unit_swings(weights, rate)
     level = swings[index_of(plucked_seat)] * swings[index_of(1)] * F64(resonance.one) / F64(rate)
-    Partial { pitch, level, decay: decay_of(plane, loads, swings, pitch) }
+    Partial { pitch, level, decay: decay_of(weights, jelly, swings, pitch) }
   })
 }
 
@@ -209,6 +210,23 @@ fn weights_in(plane: Plane, loads: [Load]) -> List<Weight> {
   weights
 }
 
+// These are whole numbers, so that the order of the loads can't change the rounding.
+fn jelly_in(plane: Plane, loads: [Load]) -> List<Int> {
+  claim result == range_list(0, joint_count).map(at => jelly_on(plane, loads, joint_count - at))
+
+  var jelly = List.filled(joint_count, 0)
+  for done, load in loads {
+    invariant every at in 0..joint_count {
+      jelly[at] == jelly_on(plane, loads[..done], joint_count - at)
+    }
+
+    jelly[index_of(load.seat)] += load.grams * plane.quarters_carried * load.softness
+      * load.softness
+  }
+
+  jelly
+}
+
 fn own_weight(at: Int) -> Weight {
   if at == 0 { joint_weight + lure_weight } else { joint_weight }
 }
@@ -224,23 +242,15 @@ fn unit_swings(weights: [Weight], rate: Rate) -> List<F64> {
 // Each thing on the stalk soaks up a mode in proportion to its share of the mode's motion. So a
 // soft guest can't hush a mode that leaves its seat still, and a hard one is a flywheel that
 // prolongs it.
-fn decay_of(plane: Plane, loads: [Load], swings: [F64], pitch: F64) -> F64 {
+fn decay_of(weights: [Weight], jelly: [Int], swings: [F64], pitch: F64) -> F64 {
   stalk_loss = 1.2 + 0.3 * pitch
   shell_loss = 0.2
   jelly_loss = 90.0 + 30.0 * pitch * pitch
 
-  // These are whole numbers, so that the order of the loads can't change the rounding.
-  var carried = List.filled(joint_count, 0), jelly = List.filled(joint_count, 0)
-  for load in loads {
-    weight = load.grams * plane.quarters_carried
-    carried[index_of(load.seat)] += weight
-    jelly[index_of(load.seat)] += weight * load.softness * load.softness
-  }
-
   var decay = 0.0
   for at, swing in swings {
     loss = F64(own_weight(at)) * stalk_loss
-      + F64(carried[at]) * shell_loss
+      + F64(weights[at] - own_weight(at)) * shell_loss
       + F64(jelly[at]) / 1e4 * jelly_loss
     decay += loss * swing * swing
   }
@@ -250,6 +260,14 @@ fn decay_of(plane: Plane, loads: [Load], swings: [F64], pitch: F64) -> F64 {
 
 pub spec fn grams_on(loads: [Load], seat: Int) -> Int {
   loads.sum(load => if load.seat == seat { load.grams } else { 0 })
+}
+
+spec fn jelly_on(plane: Plane, loads: [Load], seat: Int) -> Int {
+  loads.sum(load => if load.seat == seat {
+    load.grams * plane.quarters_carried * load.softness * load.softness
+  } else {
+    0
+  })
 }
 
 spec fn weight_at(plane: Plane, loads: [Load], at: Int) -> Int {
@@ -353,4 +371,16 @@ pub proof fn an_arrival_raises_no_partial(before: [Load], after: [Load], newcome
   }
 
   added_weight_raises_no_partial(before, after)
+}
+
+// The same guests in the same seats have exactly the same partials, in whatever order they came.
+pub proof fn the_order_is_not_heard(one: [Load], other: [Load]) {
+  require is_permutation(one, other)
+
+  claim if partials(one) returns these and partials(other) returns those { identical(these, those) }
+
+  if partials(one) returns _ and partials(other) returns _ {
+    voices_are_alike(:nod, one, other)
+    voices_are_alike(:sway, one, other)
+  }
 }

@@ -112,3 +112,31 @@ proof fn place_is_count(pitches: [F64], at: Size, limit: F64) {
     prove pitches[at..].count(pitch => pitch <= limit) == 0
   }
 }
+
+proof fn voices_are_alike(plane: Plane, one: [Load], other: [Load]) {
+  require is_permutation(one, other)
+
+  claim if voice_of(plane, one) returns these and voice_of(plane, other) returns those {
+    identical(these, those)
+  }
+
+  modes_are_alike(plane, one, other)
+}
+
+proof fn modes_are_alike(plane: Plane, one: [Load], other: [Load]) {
+  require is_permutation(one, other)
+
+  claim if partials_in(plane, one, mode_count) returns these
+      and partials_in(plane, other, mode_count) returns those {
+    identical(these, those)
+  }
+
+  prove every seat: Int { grams_on(one, seat) == grams_on(other, seat) }
+  prove every seat: Int { jelly_on(plane, one, seat) == jelly_on(plane, other, seat) }
+  prove chain_of(plane, one) == chain_of(plane, other)
+  prove if weights_in(plane, one) returns a and weights_in(plane, other) returns b {
+    identical(a, b)
+  }
+
+  prove if jelly_in(plane, one) returns a and jelly_in(plane, other) returns b { identical(a, b) }
+}
