@@ -139,7 +139,14 @@ pub fn reseat(edit places: Places, who: Size, seat: Seat) {
 }
 
 // What's on the stalk.
-pub fn aboard(places: [Load?]) -> List<Load> { places.filter_map(place => place) }
+pub fn aboard(places: [Load?]) -> List<Load> {
+  claim result.size == places.count(place => place is not none)
+  claim every load: Load {
+    result.count(one => one == load) == places.count(place => place == load)
+  }
+
+  places.filter_map(place => place)
+}
 
 pub spec fn arrivals_of(who: Size, cues: [Cue]) -> Int {
   cues.count(cue => cue.event is :arrival(one, _) and one == who)

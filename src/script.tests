@@ -90,6 +90,16 @@ test "a pause needs another kind of direction after it" {
   expect mistake_in("pause 1\ndance").starts_with("line 2: expected")
 }
 
+test "any odd character around a direction is a space or a mistake" {
+  for code in 0..256 {
+    odd = Char(u8(code))
+    for line in ["{odd}", "{odd}é", "{odd}enter crab", "enter{odd}é"] {
+      said = mistake_in(line)
+      expect said == "no mistake" or said.starts_with("line ")
+    }
+  }
+}
+
 test "no bytes make the reader panic" (bytes: List<u8>, text: Text) {
   _ = mistake_in(bytes)
   _ = mistake_in("enter crab\n{each("", "enter ", "exit ", "move ", "move crab@", "pause ")}{text}")
