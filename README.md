@@ -16,6 +16,7 @@ Build it with `stet release -o out/anglerfish`. Her voice is deep, so use headph
     out/anglerfish --seed 7 -o seven.wav  # the seed invites three to five guests
     out/anglerfish -g barnacle -g crab@40 -g "Aunt Maud@60,weight=200,softness=80"
     out/anglerfish --tune "C3 C3 G3 G3 A3 A3 G3 - . C2" --tempo 140 -o - > twinkle.wav
+    out/anglerfish --script evening.txt   # you direct the evening
 
 - **A tune** has a word for each beat: a note from C1 to B6, such as `F#3` or `Bb2`, a `-` to hold
   what came before, or a `.` to rest. The tempo is 20 to 1,000 beats a minute.
@@ -29,7 +30,38 @@ Build it with `stet release -o out/anglerfish`. Her voice is deep, so use headph
 
 - **The output** replaces any file of that name. With `-o -` the sound goes to standard output.
   Whenever it does, by any name, the list goes to standard error. It exits with 2 for a mistake in
-  the options, and 1 if it can't write.
+  the options or the script, and 1 if it can't read the script or can't write.
+
+## Directing the evening
+`--script FILE` takes the place of `--guest` and `--seed`, and `-` is standard input. She opens as
+usual, and then follows one direction on each line:
+
+    # The crab won't take a hint.
+    enter limpet
+    enter crab
+    creep crab@20
+    exit crab
+    exit limpet
+
+    pause 4.5
+    enter crab
+    move crab@100
+    enter sea-cucumber
+
+| Direction | What happens |
+|-|-|
+| `enter GUEST` | A guest arrives, written as for `--guest`. She pauses, and plays the tune. |
+| `exit NAME` | It leaves. She tries a note, or if the stalk is bare, waits and plays the tune. |
+| `move NAME@SEAT` | It takes another seat. She pauses for 0.5 s, and plays the tune. |
+| `creep NAME@SEAT` | The same, but it moves while she plays. For note k of n, it's k/n of the way there, rounded toward its old seat. Holds and rests aren't notes. |
+| `pause SECONDS` | Replaces the pause of the next direction, which has to be one of those four. It's from 0.1 to 60, with two decimals at most. |
+
+A name has to be aboard. It matches in any ASCII case, and a space, a hyphen and an underscore count
+alike. If several match, it means the one who entered earliest, wherever it has moved since. When the
+script ends, those still aboard leave, earliest first.
+
+Spaces around a line, blank lines and lines that begin with `#` are ignored. The first mistake is
+named by its line, counting every line from 1, and no sound or list is written.
 
 ## The stalk
 It's a chain of a hundred one-gram joints, which she tenses for each note (src/stalk.stet). Each
@@ -44,23 +76,31 @@ under its lower half too, though it may ring longer.
 ## What's proved, and what's tested
 Proved, for every input on which the program doesn't stop with a panic:
 - **Added weight raises no partial.** In the sorted list that a twang is made from, none is higher
-  than it was, at any seat and whoever is there already. That includes all rounding. Turning the
-  partials into samples is only tested.
+  than it was, at any seat and whoever is there already. That includes all rounding, and every
+  arrival in a script, though a move may raise the pitch. Turning the partials into samples is only
+  tested.
+- **The same guests in the same seats have the same partials,** exactly, in whatever order they came.
+  Each twang is made from just those partials and its note.
 - **The lowest partial is the strongest.** Each higher one is at most about 4/5 as strong, both at
   the start and summed over its whole ring. The note's own higher half may still outlast the lower.
 - **Overtones stay under the note.** Each starts at no more than 3/4 of the lowest partial's level,
   even counting all the overtones up to 2.5 semitones above it, and decays at least 4/3 as fast.
 - **The opening returns exactly.** Whoever came, the file begins with a short pause and the whole
-  tune on a bare stalk, and ends with the same bytes.
+  tune on a bare stalk, and ends with the same bytes. They also come back whenever the stalk is bare.
 - **Nothing clips.** No sample in the file is beyond 29,000 of 32,767, and the step that sets a
   twang's level scales the whole wave by one factor. That doesn't cover the curve that a player
-  draws between the samples, which on high notes can pass full scale (see NOTES.md).
+  draws between the samples, which on high notes can pass full scale by about 0.7 dB.
 - **The file holds the evening:** a header whose sizes are true, and then each scene's pause and
-  twangs. Its sound depends only on the tune, and on the guests' weights, softnesses and seats.
-- **Who is aboard.** Each arrival adds just that guest, and gets a pause of 0.55 to 1.6 s and the
-  whole tune. Each departure takes away just the guest who came earliest, and it ends when all have
-  gone.
-- **Every guest is listed as inedible,** with its name, weight, softness, seat and excuse.
+  twangs. Its sound depends only on the tune, on the events and their pauses, and on the guests'
+  weights, softnesses and seats.
+- **Who is aboard.** Each event adds, takes away or reseats just one guest, and each guest arrives
+  once and leaves once. Those left at the end go earliest first, and without a script that's all of
+  them. Reading a script, and finding the guest that a name means, are only tested.
+- **What she plays.** An arrival gets the whole tune after 0.55 to 1.6 s, and a move gets it after
+  0.5 s, unless the script chose the pause. For note k of n, a guest who creeps is k/n of the way
+  there, rounded toward its old seat, and nobody else stirs.
+- **Every guest is listed as inedible,** with its name, weight, softness, seat and excuse. That
+  it's listed just once, even if two are identical, is only tested.
 
 The proofs about the file are about the bytes that src/recording.stet passes through its `put`, and
 the one about the list is about its text. That exactly those are saved and printed is only tested.
@@ -75,10 +115,13 @@ Only tested:
 - The note is the strongest tone, except in the brief dips of its beat. That's measured in the first
   three seconds of the samples, for drawn guests and piles of them, with the note at 220 Hz.
 - A guest that joins a heap by the root doesn't raise the strongest tone of a whole twang of A2.
-  NOTES.md has the cases in which that tone can still move up within the note's pair.
+  That tone can still move up within the note's pair, in a twang's tail or in a very low thud.
 - The note's pair are within 2.5 semitones, and partials are turned down, not silenced.
 - The bare stalk is in tune, and the sour note, the gong and the thud measure as such in the WAV file.
 - A guest's weight, softness and seat do change the sound, and the same command makes the same file.
+- A script is followed as it's written. Drawn scripts are compared with a plain model of the rules,
+  for each pause, each note's seats and the line of a mistake. A script of only arrivals makes the
+  same file and list as `--guest`.
 - Reading tunes and guests, the seed's choices, the rest of the header, and the rest of the guest
   list, such as its order and its times.
 - The sound and the list end up in separate places, and the exit code is 1 if either is lost.
