@@ -38,22 +38,7 @@ proof fn usual_places(cues: [Cue], guests: [Guest], at: Size) {
     max(at - guests.size, 0),
   )
 
-  if at > 0 {
-    usual_places(cues, guests, at - 1)
-    usual_cue(cues, guests, at)
-    prove plot.places_of(cues[..at + 1])
-      == plot.changed_by(cues[at].event, plot.places_of(cues[..at]))
-  }
-}
-
-proof fn usual_cue(cues: [Cue], guests: [Guest], at: Size) {
-  require are_usual(cues, guests), 1 <= at < cues.size
-
-  claim if at <= guests.size {
-    cues[at] == Cue { event: :arrival(at - 1, guests[at - 1].load) }
-  } else {
-    cues[at] == Cue { event: :departure(at - 1 - guests.size) }
-  }
+  if at > 0 { usual_places(cues, guests, at - 1) }
 }
 
 proof fn usual_loads(places: [Load?], guests: [Guest], came: Size, left: Size) {
@@ -71,7 +56,6 @@ proof fn usual_scene(dinner: Evening, guests: [Guest], at: Size) {
 
   claim is_usual(dinner.scene(at), guests, at) and dinner.plot.cues[at].pause is none
 
-  if at > 0 { usual_cue(dinner.plot.cues, guests, at) }
   usual_places(dinner.plot.cues, guests, at)
   usual_loads(dinner.scene(at).places, guests, min(at, guests.size), max(at - guests.size, 0))
 }

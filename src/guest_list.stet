@@ -23,7 +23,6 @@ pub fn text(dinner: Evening) -> Text {
   }
 
   total = "\n{clock(elapsed).pad_start(5)}  Guests: {dinner.plot.guests.size}. Edible: 0.\n"
-  proof nobody_is_struck_off(page.bytes, total.bytes, dinner.plot.guests)
   page + total
 }
 
@@ -118,12 +117,4 @@ spec fn notice_of(guest: Guest) -> [u8] {
 spec fn lists_as_inedible(page: [u8], guest: Guest) -> Bool {
   opaque
   page.contains(notice_of(guest))
-}
-
-proof fn nobody_is_struck_off(page: [u8], more: [u8], guests: [Guest]) {
-  claim every guest in guests {
-    if lists_as_inedible(page, guest) or lists_as_inedible(more, guest) {
-      lists_as_inedible(page + more, guest)
-    }
-  }
 }

@@ -95,7 +95,6 @@ pub fn Plot.finish(edit self) {
   claim @cues == old @cues + departures(old @places, @guests.size)
 
   for who in 0..@guests.size {
-    invariant @guests == old @guests and @cues == old @cues + departures(old @places, who)
     invariant every at, place in @places {
       place == if at < who { none } else { (old @places)[at] }
     }

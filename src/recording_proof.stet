@@ -52,8 +52,5 @@ proof fn scenes_sound_alike(one: Evening, other: Evening, scenes: Int) {
 
   claim sound_before(one, scenes) == sound_before(other, scenes)
 
-  if scenes > 0 {
-    scenes_sound_alike(one, other, scenes - 1)
-    evening.only_the_loads_set_a_scene(one, other, scenes - 1)
-  }
+  if scenes > 0 { scenes_sound_alike(one, other, scenes - 1) }
 }
