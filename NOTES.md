@@ -1,7 +1,10 @@
 # Notes
 
 ## Open questions
-None.
+- Should a `tempo` reach a bare stalk? The ticket says that it sets her pace "until the next
+  `tempo`", but SPEC.md and rule 3 say that the opening returns exactly, and the ticket doesn't lift
+  that. So on a bare stalk she plays at the pace that she started with, and the script's tempo takes
+  over again with the next guest. A script therefore can't end on a slower or faster tune.
 
 ## Rules that must always hold
 1. Added weight never raises the pitch, wherever it sits and whoever is there already. So no arrival
@@ -11,9 +14,10 @@ None.
    start of a twang until it has died away, no overtone is stronger, except in the brief dips of a
    beat. A brief dip is under a third of a second, or longer for a note below hearing.
 2. The tone depends on the guests' weight, softness and seat, and on nothing else about them. The
-   same guests in the same seats give the same twang, sample for sample, however they got there.
+   same guests in the same seats give the same twang for a note of the same length, sample for
+   sample, however they got there.
 3. Whenever the stalk is bare again, the opening tune returns exactly, sample for sample, and every
-   recording ends with it.
+   recording ends with it. That holds whatever tempo a script has set.
 4. Nothing clips. That's about the samples, and not the curve that a player draws between them.
 5. Her first tune is in tune. A limpet sours it, a crab near the tip makes it a gong, and a sea
    cucumber at any seat from 40 to 60 makes it a thud, alone or after those two.
@@ -21,6 +25,9 @@ None.
    identical, and leaves once.
 7. The same command, with the same script, always makes the same recording.
 8. Only the named guest comes, goes or moves.
+9. A tempo changes only how long notes and rests last. It never changes a pitch, a pause, or who
+   sits where.
+10. Each time in the list is true of the recording.
 
 ## Other rules
 - Without a script, guests stay until the last has come, and then leave in the order that they came.
@@ -30,13 +37,17 @@ None.
   note. After one that leaves the stalk bare, she waits for 1.5 s and plays the whole tune.
 - A move's entry in the list shows the stalk as it ends up. Names are printed as on entering, an
   entry's time is the start of its pause, and `Guests:` counts every arrival.
-- A script's five words are in lower case, and any spaces or tabs may follow them. A `#` begins a
+- A script's six words are in lower case, and any spaces or tabs may follow them. A `#` begins a
   comment only at the start of a line.
 - A pause needs a digit on each side of its point, and takes no sign, so `.5`, `2.` and `+2` are
-  mistakes. If a line that's no direction follows a pause, that line is the mistake.
+  mistakes. If a line that's wrong in itself follows a pause, that line is the mistake.
+- With only `tempo` lines between two pauses, the second pause is the mistake. With only those after
+  a pause, the mistake is on the pause's line.
+- A script's tempo may have leading zeros, as in `tempo 090`.
 - A script is UTF-8, and may have CR LF line ends and a byte-order mark. A direction that isn't
   UTF-8 is a mistake on its line.
 - The whole script is read before the 13-hour limit is checked, so a mistake in it is named first.
+  The limit goes by the recording's real length, with each playing at its own tempo.
 - The output replaces even the script, if `-o` names it.
 - There's one stalk, so each note stops the one before it.
 - A tune has to begin with a note. Its last note, or the rest after it, lasts a second longer.
