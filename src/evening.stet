@@ -40,11 +40,14 @@ pub fn Evening.scene(self, at: Size) -> Scene {
 
   // It opens and closes on a bare stalk, and on a bare stalk she always plays the whole tune.
   claim if at == 0 or at == @scene_count() - 1 { result.loads().is_empty() }
-  claim if result.loads().is_empty() { result.notes == @call and result.event is not :move(_, _) }
+  claim if result.loads().is_empty() {
+    result.notes == @call.notes() and result.event is not :move(_, _)
+  }
+
   claim if at == 0 { result.event is :opening and result.pause == sample_rate / 5 }
 
   // Each guest gets the whole tune, and a pause of 0.55 to 1.6 s unless the script chose another.
-  claim if result.event is :arrival(_, _) { result.notes == @call }
+  claim if result.event is :arrival(_, _) { result.notes == @call.notes() }
   claim if @plot.cues[at].pause is some(chosen) { result.pause == chosen }
   claim if result.event is :arrival(_, _) and @plot.cues[at].pause is none {
     55 * sample_rate <= 100 * result.pause <= 160 * sample_rate
@@ -52,19 +55,21 @@ pub fn Evening.scene(self, at: Size) -> Scene {
 
   // So does each move, with a pause of 0.5 s.
   claim if result.event is :move(_, _) {
-    result.notes == @call and result.pause == (@plot.cues[at].pause else sample_rate / 2)
+    result.notes == @call.notes() and result.pause == (@plot.cues[at].pause else sample_rate / 2)
   }
 
   // If one leaves and others remain, she tries only the tune's first note.
   claim if result.event is :departure(_) and not result.loads().is_empty() {
-    result.notes.size == 1 and result.notes[0].key == @call[0].key and result.notes[0].ring > 0
+    result.notes.size == 1
+      and result.notes[0].key == @call.score[0].key
+      and result.notes[0].ring > 0
   }
 
   Cue { event, pause } = @plot.cues[at]
   places = @plot.places_at(at)
   is_bare = aboard(places).is_empty()
-  hopeful = Note { key: @call[0].key, ring: 6 * tenth, silence: 0 }
-  notes: List<Note> = if event is :departure(_) and not is_bare { [hopeful] } else { @call }
+  hopeful = Note { key: @call.score[0].key, ring: 6 * tenth, silence: 0 }
+  notes: List<Note> = if event is :departure(_) and not is_bare { [hopeful] } else { @call.notes() }
   Scene { event, pause: pause else usual_pause(event, is_bare), places, notes }
 }
 

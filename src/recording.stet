@@ -105,7 +105,7 @@ fn put(bytes: [u8], edit file: Written, add: fn([u8]) fails io.Error) {
 spec fn opens_and_closes_alike(data: [u8], dinner: Evening) -> Bool {
   opaque
 
-  opening = wav.bytes_of(playing([], dinner.call))
+  opening = wav.bytes_of(playing([], dinner.call.notes()))
   start = 2 * sample_rate / 5
   start <= data.size and data[start..].starts_with(opening) and data.ends_with(opening)
 }
@@ -184,7 +184,7 @@ pub proof fn the_opening_returns_whenever_bare(dinner: Evening, at: Size) {
   require at < dinner.scene_count(), dinner.scene(at).loads().is_empty()
 
   claim (
-    sound_before(dinner, at) + silence(dinner.scene(at).pause) + playing([], dinner.call)
+    sound_before(dinner, at) + silence(dinner.scene(at).pause) + playing([], dinner.call.notes())
   ).is_prefix_of(sound_of(dinner))
 
   a_bare_stalk_plays_the_opening(dinner, at)

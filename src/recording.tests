@@ -6,6 +6,8 @@ type Brief = Int where 0 <= it <= 300
 type Key = Int where 24 <= it <= 95
 type FewLoads = List<Load> where it.size <= 3
 type FewNotes = List<(Key, Brief, Brief)> where 1 <= it.size <= 3
+type FewBeats = u32 where it <= 2
+type ShortScore = List<(Key, FewBeats, FewBeats)> where 1 <= it.size <= 3
 
 fn file_of(dinner: Evening) -> List<u8> {
   var file = List<u8>()
@@ -13,28 +15,49 @@ fn file_of(dinner: Evening) -> List<u8> {
   file
 }
 
+fn bytes_in(scene: Scene) -> List<u8> {
+  var bytes = List<u8>(), file: Written = proof_only([])
+  write_scene(scene, edit file, piece => bytes.extend(piece))
+  bytes
+}
+
+fn plain_samples(scene: Scene) -> List<i16> {
+  var samples = List.filled(scene.pause, i16(0))
+  partials = stalk.partials(scene.loads())
+  for note in scene.notes {
+    samples.extend(twang.twang(partials, note.hertz(), note.ring))
+    samples.grow_by(note.silence, 0)
+  }
+
+  samples
+}
+
 // The proofs see only what goes through `put`. This sees all that `add` is given.
 test "the file is the header, and then each scene's pause and notes" (
   loads: FewLoads,
-  notes: FewNotes,
+  notes: ShortScore,
 ) {
+  score = notes.map(((key, beats, rests)) => tune.WrittenNote { key, beats, rests })
   dinner = Evening(
     Plot.of(loads.map(load => Guest { name: "Maud", excuse: "family", load })),
-    notes.map(((key, ring, silence)) => Note { key, ring, silence }),
+    tune.Tune { score, tempo: 1000 },
   )
 
   var samples = List<i16>()
-  for at in 0..dinner.scene_count() {
-    scene = dinner.scene(at)
-    samples.grow_by(scene.pause, 0)
-    partials = stalk.partials(scene.loads())
-    for note in scene.notes {
-      samples.extend(twang.twang(partials, note.hertz(), note.ring))
-      samples.grow_by(note.silence, 0)
-    }
-  }
+  for at in 0..dinner.scene_count() { samples.extend(plain_samples(dinner.scene(at))) }
 
   expect file_of(dinner) == wav.header(44_100, samples.size) + wav.encode(samples)
+}
+
+test "a scene is its pause and notes, however brief they are" (loads: FewLoads, notes: FewNotes) {
+  scene = Scene {
+    event: :opening,
+    pause: 8820,
+    places: loads.map(load => some(load)),
+    notes: notes.map(((key, ring, silence)) => Note { key, ring, silence }),
+  }
+
+  expect bytes_in(scene) == wav.encode(plain_samples(scene))
 }
 
 test "each note of a creep is the twang of a guest who sits there" {
@@ -43,8 +66,9 @@ test "each note of a creep is the twang of a guest who sits there" {
   var samples = List.filled(22_050, i16(0))
   for at, seat in [66, 43, 20] {
     partials = stalk.partials([guest.parse("crab@{seat}").load])
-    samples.extend(twang.twang(partials, call[at].hertz(), call[at].ring))
-    samples.grow_by(call[at].silence, 0)
+    note = call.notes()[at]
+    samples.extend(twang.twang(partials, note.hertz(), note.ring))
+    samples.grow_by(note.silence, 0)
   }
 
   start = 44 + 2 * (dinner.scene(0).length() + dinner.scene(1).length())
@@ -55,9 +79,7 @@ test "each note of a creep is the twang of a guest who sits there" {
 fn last_playing(directions: Str) -> List<u8> {
   story = script.parse(directions)
   scene = Evening(story, tune.parse("A2", 1000)).scene(story.cues.size - 1)
-  var bytes = List<u8>(), file: Written = proof_only([])
-  write_scene(scene, edit file, piece => bytes.extend(piece))
-  bytes.split_off(2 * scene.pause)
+  bytes_in(scene)[2 * scene.pause..]
 }
 
 fn entrance(name: Str, load: Load, seat: Int) -> Text {

@@ -5,7 +5,7 @@ proof fn the_opening_returns(dinner: Evening) {
   claim opens_and_closes_alike(wav.bytes_of(sound_of(dinner)), dinner)
 
   last = dinner.scene_count() - 1
-  opening = playing([], dinner.call)
+  opening = playing([], dinner.call.notes())
   a_bare_stalk_plays_the_opening(dinner, 0)
   a_bare_stalk_plays_the_opening(dinner, last)
   prove sound_before(dinner, 1) == silence(sample_rate / 5) + opening
@@ -21,7 +21,8 @@ proof fn the_opening_returns(dinner: Evening) {
 proof fn a_bare_stalk_plays_the_opening(dinner: Evening, at: Size) {
   require at < dinner.scene_count(), dinner.scene(at).loads().is_empty()
 
-  claim sound_in(dinner.scene(at)) == silence(dinner.scene(at).pause) + playing([], dinner.call)
+  claim sound_in(dinner.scene(at))
+    == silence(dinner.scene(at).pause) + playing([], dinner.call.notes())
 
   scene = dinner.scene(at)
   a_still_stalk_plays_alike(scene, scene.notes.size)

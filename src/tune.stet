@@ -8,7 +8,11 @@ pub type Tempo = Int where 20 <= it <= 1000  // Beats a minute.
 // `key` is a MIDI number. The note rings, and then is followed by silence, for so many samples.
 pub data Note { key: Int, ring: Size, silence: Size }
 
-pub type Tune = List<Note> where it.size > 0
+// It's held for `beats`, and then followed by `rests` beats of silence.
+pub data WrittenNote { key: Int, beats: u32, rests: u32 }
+
+// `tempo` is the pace that she starts with.
+pub data Tune { score: List<WrittenNote>, tempo: Tempo } where score.size > 0
 
 pub type TuneError = no_first_note | not_a_note(Text)
 
@@ -29,27 +33,34 @@ const longest_ring = 30 * sample_rate
 
 // A `-` prolongs whatever came before it, and a `.` is a rest.
 pub fn parse(text: Str, tempo: Tempo) -> Tune uses nothing {
-  beat = 60 * sample_rate / tempo
-  var notes = List<Note>()
+  var score = List<WrittenNote>()
   for word in text.words() {
     if word == "-" or word == "." {
-      if notes.is_empty() { fail TuneError.no_first_note }
-      prolong(edit notes[notes.size - 1], beat, is_rest: word == ".")
+      if score.is_empty() { fail TuneError.no_first_note }
+      edit last = score[score.size - 1]
+      if word == "." or last.rests > 0 { last.rests += 1 } else { last.beats += 1 }
     } else {
       key = key_of(word) else fail TuneError.not_a_note(word)
-      notes.push(Note { key, ring: beat, silence: 0 })
+      score.push(WrittenNote { key, beats: 1, rests: 0 })
     }
   }
 
-  if notes.is_empty() { fail TuneError.no_first_note }
-  prolong(edit notes[notes.size - 1], last_ring, is_rest: false)
-  notes
+  if score.is_empty() { fail TuneError.no_first_note }
+  Tune { score, tempo }
 }
 
-fn prolong(edit note: Note, samples: Size, is_rest: Bool) {
-  ring = if is_rest or note.silence > 0 { 0 } else { min(samples, longest_ring - note.ring) }
-  note.ring += ring
-  note.silence += samples - ring
+// The tune as she opens with it.
+pub fn Tune.notes(self) -> List<Note> { @notes_at(@tempo) }
+
+pub fn Tune.notes_at(self, tempo: Tempo) -> List<Note> {
+  List.filled_by(@score.size, at => @score[at].played(tempo, is_last: at == @score.size - 1))
+}
+
+fn WrittenNote.played(self, tempo: Tempo, is_last: Bool) -> Note {
+  beat = 60 * sample_rate / tempo
+  length = @beats * beat + @rests * beat + if is_last { last_ring } else { 0 }
+  ring = min(if @rests == 0 { length } else { @beats * beat }, longest_ring)
+  Note { key: @key, ring, silence: length - ring }
 }
 
 const lowest_key = 24   // C1
