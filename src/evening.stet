@@ -1,6 +1,6 @@
 // What she plays, and the comic timing. She plays the tune alone, and again after each arrival or
 // move. After a departure she tries one hopeful note, unless the stalk is bare and she can play the
-// whole tune as it was.
+// whole tune as it was, at the pace that she started with.
 part evening_proof
 
 import ./guest { Guest }
@@ -38,7 +38,7 @@ pub fn Evening.scene(self, at: Size) -> Scene {
   claim result.event == @plot.cues[at].event
   claim result.places == plot.places_of(@plot.cues[..at + 1])
 
-  // It opens and closes on a bare stalk, and on a bare stalk she always plays the whole tune.
+  // It opens and closes on a bare stalk, and on a bare stalk she always plays the opening.
   claim if at == 0 or at == @scene_count() - 1 { result.loads().is_empty() }
   claim if result.loads().is_empty() {
     result.notes == @call.notes() and result.event is not :move(_, _)
@@ -46,16 +46,20 @@ pub fn Evening.scene(self, at: Size) -> Scene {
 
   claim if at == 0 { result.event is :opening and result.pause == sample_rate / 5 }
 
-  // Each guest gets the whole tune, and a pause of 0.55 to 1.6 s unless the script chose another.
-  claim if result.event is :arrival(_, _) { result.notes == @call.notes() }
+  // Each arrival and move gets the whole tune, at the script's tempo if it has set one.
+  claim if result.event is :arrival(_, _) | :move(_, _) {
+    result.notes == @call.notes_at(@plot.cues[at].tempo else @call.tempo)
+  }
+
+  // Each guest gets a pause of 0.55 to 1.6 s, unless the script chose another.
   claim if @plot.cues[at].pause is some(chosen) { result.pause == chosen }
   claim if result.event is :arrival(_, _) and @plot.cues[at].pause is none {
     55 * sample_rate <= 100 * result.pause <= 160 * sample_rate
   }
 
-  // So does each move, with a pause of 0.5 s.
+  // A move gets 0.5 s.
   claim if result.event is :move(_, _) {
-    result.notes == @call.notes() and result.pause == (@plot.cues[at].pause else sample_rate / 2)
+    result.pause == (@plot.cues[at].pause else sample_rate / 2)
   }
 
   // If one leaves and others remain, she tries only the tune's first note.
@@ -65,11 +69,17 @@ pub fn Evening.scene(self, at: Size) -> Scene {
       and result.notes[0].ring > 0
   }
 
-  Cue { event, pause } = @plot.cues[at]
+  Cue { event, pause, tempo } = @plot.cues[at]
   places = @plot.places_at(at)
   is_bare = aboard(places).is_empty()
   hopeful = Note { key: @call.score[0].key, ring: 6 * tenth, silence: 0 }
-  notes: List<Note> = if event is :departure(_) and not is_bare { [hopeful] } else { @call.notes() }
+  notes: List<Note> = match event {
+    :arrival(_, _) | :move(_, _) => @call.notes_at(tempo else @call.tempo)
+    :departure(_) if not is_bare => [hopeful]
+    // The opening has to return exactly, so a script's tempo doesn't reach a bare stalk.
+    :opening | :departure(_) => @call.notes()
+  }
+
   Scene { event, pause: pause else usual_pause(event, is_bare), places, notes }
 }
 

@@ -254,3 +254,66 @@ test "moves and creeps are listed, under the names that the guests came with" wi
     expect alone.stdout + together.stdout == creep_lists.utf8_lossy()
   })
 }
+
+const tempo_lists: [u8] = embed "../test/tempo_lists.txt"
+
+test "a tempo moves the times in the list, and has no entry of its own" with scenarios {
+  with_tool(() => {
+    script = """
+      # She panics, and then loses heart.
+      enter limpet
+      tempo 360
+      enter crab
+      enter barnacle
+      tempo 70
+      enter sea-cucumber
+      tempo 180
+      move crab@20
+
+      """
+    frantic = run_script(script)
+    slow_creep = run_script(
+      "enter crab\npause 3\ntempo 20\ncreep crab@20\n"
+        + "tempo 1000\nmove crab@100\ntempo 120\nenter limpet\n",
+      "-t 'A2 - E3 . A3' --tempo 120",
+    )
+    dragging = run_command(
+      "--script - -t 'A2 E3'",
+      input: "tempo 500\ntempo 30\nenter limpet\nenter crab\n"
+        + "exit crab\nmove limpet@95\ntempo 180\nenter urchin",
+    )
+    expect frantic.exit_code == 0 and slow_creep.exit_code == 0 and dragging.exit_code == 0
+    expect frantic.stdout + slow_creep.stdout + dragging.stdout == tempo_lists.utf8_lossy()
+  })
+}
+
+test "a script whose tempos are wrong, or make it too long, writes nothing" with scenarios {
+  with_tool(() => {
+    expect run_script("enter crab\ntempo 1001\nenter limpet\n")
+      == refusal("line 2: a tempo is from 20 to 1000 beats a minute, written in digits alone")
+    expect run_script("enter crab\npause 2\ntempo 180\n# Nothing follows.\n")
+      == refusal("line 2: a pause can't end the script")
+    expect run_script("pause 1\ntempo 180\npause 2\nenter crab\n")
+      == refusal("line 3: a pause can't follow another")
+    expect run_script(
+      "enter limpet\ntempo 20\n" + "move limpet@50\n".repeat(60) + "tempo 1000\nmove limpet@70\n",
+      "-t 'A2{" .".repeat(299)}' --tempo 1000",
+    ) == refusal("that's over 13 hours, which is more than a WAV file holds")
+    expect read_file_bytes("dinner.wav") is none
+  })
+}
+
+test "a bare stalk plays the opening at any tempo, which then goes on" with scenarios {
+  with_tool(() => {
+    write_file("evening.txt", "tempo 150\nenter crab\nexit crab\nenter crab")
+    directed = recording_of("-t 'A2 - . C3' --tempo 600 --script evening.txt")[44..]
+    quick = recording_of("-t 'A2 - . C3' --tempo 600 -g crab")[44..]
+    slow = recording_of("-t 'A2 - . C3' --tempo 150 -g crab")[44..]
+
+    // The visit is the crab's pause, his tune and the wait after he has gone.
+    slow_size = 2 * (4 * 17_640 + 44_100)
+    visit = slow[2 * 8820 + slow_size..slow.size - slow_size]
+    opening = quick[2 * 8820..][..2 * (4 * 4410 + 44_100)]
+    expect directed == concat([quick[..2 * 8820], opening, visit, opening, visit, opening])
+  })
+}

@@ -2,6 +2,7 @@
 // happen.
 import ./guest { Guest }
 import ./stalk { Load, Seat }
+import ./tune { Tempo }
 
 // Each holds a position in the list of guests.
 pub type Event = opening | arrival(Size, Load) | departure(Size) | move(Size, Route)
@@ -22,8 +23,9 @@ pub fn Route.seat_after(self, step: Size, steps: Size) -> Seat {
   @from + (@to - @from) * step / steps
 }
 
-// `pause` is in samples, and replaces the one that she would leave after the event.
-pub data Cue { event: Event, pause: Size? = none }
+// `pause` is in samples, and replaces the one that she would leave after the event. `tempo`
+// replaces the one that she started with, for the tune that an arrival or a move gets.
+pub data Cue { event: Event, pause: Size? = none, tempo: Tempo? = none }
 
 // Each guest who has come so far has a place, in the order of entering. It's empty once it has
 // left.
@@ -65,8 +67,8 @@ pub fn Plot.of(guests: [Guest]) -> Plot {
 
 pub fn Plot.is_aboard(self, who: Size) -> Bool { who < @places.size and @places[who] is not none }
 
-pub fn Plot.enter(edit self, take guest: Guest, pause: Size? = none) {
-  cue = Cue { event: :arrival(@guests.size, guest.load), pause }
+pub fn Plot.enter(edit self, take guest: Guest, pause: Size? = none, tempo: Tempo? = none) {
+  cue = Cue { event: :arrival(@guests.size, guest.load), pause, tempo }
   @guests.push(guest)
   follow(edit @places, cue.event)
   @cues.push(cue)
@@ -80,11 +82,18 @@ pub fn Plot.exit(edit self, who: Size, pause: Size? = none) {
   @cues.push(cue)
 }
 
-pub fn Plot.move(edit self, who: Size, to: Seat, is_creep: Bool, pause: Size? = none) {
+pub fn Plot.move(
+  edit self,
+  who: Size,
+  to: Seat,
+  is_creep: Bool,
+  pause: Size? = none,
+  tempo: Tempo? = none,
+) {
   require @is_aboard(who)
 
   load = @places[who] else panic("the guest is aboard")
-  cue = Cue { event: :move(who, Route { from: load.seat, to, is_creep }), pause }
+  cue = Cue { event: :move(who, Route { from: load.seat, to, is_creep }), pause, tempo }
   follow(edit @places, cue.event)
   @cues.push(cue)
 }

@@ -1,6 +1,7 @@
 // Reads a script, which has one direction on each line.
 import ./guest { GuestError }
 import ./plot { Plot }
+import ./tune { Tempo }
 import ./twang { sample_rate }
 
 pub data Mistake { line_number: Int, problem: Problem }
@@ -14,18 +15,21 @@ pub type Problem =
   | bad_pause
   | second_pause
   | last_pause
+  | bad_tempo
 
 pub Mistake is Shown {
   fn text(self) -> Text {
     message = match @problem {
       :not_utf8 => "a script has to be UTF-8"
-      :not_a_direction(word) => "expected enter, exit, move, creep or pause, but found '{word}'"
+      :not_a_direction(word) =>
+        "expected enter, exit, move, creep, pause or tempo, but found '{word}'"
       :bad_guest(error) => "{error}"
       :not_aboard(name) => "nobody called '{name}' is aboard"
       :no_seat => "expected NAME@SEAT, as in crab@40"
       :bad_pause => "a pause is from 0.1 to 60 seconds, written like 2, 0.5 or 1.25"
       :second_pause => "a pause can't follow another"
       :last_pause => "a pause can't end the script"
+      :bad_tempo => "a tempo is from 20 to 1000 beats a minute, written in digits alone"
     }
 
     "line {@line_number}: {message}"
@@ -36,19 +40,20 @@ type Director {
   plot: Plot,
   // Those aboard who answer to each name, earliest first.
   namesakes: Map<Text, Deque<Size>> = Map(),
-  pause: Size? = none,  // In samples, for the next direction.
+  pause: Size? = none,  // In samples, for the next event.
+  pause_line_number: Int = 0,
+  tempo: Tempo? = none,  // For every event from here on.
 }
 
 const byte_order_mark = "\u{feff}"
 
 // Fails with the first mistake.
 pub fn parse(script: [u8]) -> Plot uses nothing {
-  var director = Director { plot: Plot.new() }, last_line_number = 0
+  var director = Director { plot: Plot.new() }
   for at, written in (script.strip_prefix(byte_order_mark) else script).lines() {
     line = written.trim()
     if line.is_empty() or line.starts_with("#") { continue }
-    last_line_number = at + 1
-    director.follow(line) catch e {
+    director.follow(line, at + 1) catch e {
       problem = match e {
         Problem(problem) => problem
         GuestError(error) => :bad_guest(error)
@@ -59,13 +64,13 @@ pub fn parse(script: [u8]) -> Plot uses nothing {
   }
 
   if director.pause is not none {
-    fail Mistake { line_number: last_line_number, problem: :last_pause }
+    fail Mistake { line_number: director.pause_line_number, problem: :last_pause }
   }
 
   director.plot
 }
 
-fn Director.follow(edit self, line: [u8]) {
+fn Director.follow(edit self, line: [u8], line_number: Int) {
   direction = line.utf8() else fail Problem.not_utf8
   word = direction.words().first() else panic("the line isn't blank")
   rest = direction[word.size..].trim()
@@ -75,7 +80,11 @@ fn Director.follow(edit self, line: [u8]) {
     "move" => @move(rest, is_creep: false)
     "creep" => @move(rest, is_creep: true)
     "pause" if @pause is not none => fail Problem.second_pause
-    "pause" => @pause = parse_pause(rest) else fail Problem.bad_pause
+    "pause" => {
+      @pause = parse_pause(rest) else fail Problem.bad_pause
+      @pause_line_number = line_number
+    }
+    "tempo" => @tempo = parse_tempo(rest) else fail Problem.bad_tempo
     else => fail Problem.not_a_direction(word)
   }
 }
@@ -83,7 +92,7 @@ fn Director.follow(edit self, line: [u8]) {
 fn Director.enter(edit self, text: Str) {
   newcomer = guest.parse(text)
   @namesakes.get_or_insert(guest.key_of(newcomer.name), Deque()).push_back(@plot.guests.size)
-  @plot.enter(newcomer, @pause.take())
+  @plot.enter(newcomer, @pause.take(), @tempo)
 }
 
 fn Director.exit(edit self, name: Str) {
@@ -96,7 +105,7 @@ fn Director.move(edit self, text: Str, is_creep: Bool) {
   (written_name, some(digits)) = text.cut('@') else fail Problem.no_seat
   name = written_name.trim()
   who = @namesakes.get(guest.key_of(name))?.first() else fail Problem.not_aboard(name)
-  @plot.move(who, guest.parse_seat(digits), is_creep, @pause.take())
+  @plot.move(who, guest.parse_seat(digits), is_creep, @pause.take(), @tempo)
 }
 
 // Reads seconds, with two decimals at most, and returns samples.
@@ -109,3 +118,5 @@ fn parse_pause(text: Str) -> Size? {
   hundredths = try "{whole}{decimals.pad_end(2, '0')}".parse_digits(10)
   if 10 <= hundredths <= 6000 { hundredths * sample_rate / 100 } else { none }
 }
+
+fn parse_tempo(text: Str) -> Tempo? { Tempo.of(try text.parse_digits(10)) }

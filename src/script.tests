@@ -32,7 +32,7 @@ test "a name means the earliest of those aboard" {
 
 test "a mistake is explained" {
   expect mistake_in("dance crab")
-    == "line 1: expected enter, exit, move, creep or pause, but found 'dance'"
+    == "line 1: expected enter, exit, move, creep, pause or tempo, but found 'dance'"
   expect mistake_in("enter") == "line 1: a guest needs a name that can be printed"
   expect mistake_in("enter crab,weight=0")
     == "line 1: a weight is a whole number of grams from 1 to 500"
@@ -90,6 +90,35 @@ test "a pause needs another kind of direction after it" {
   expect mistake_in("pause 1\ndance").starts_with("line 2: expected")
 }
 
+test "a tempo lasts until the next, and of two in a row the later counts" {
+  script = "enter crab\ntempo 500\ntempo 30\nenter crab\nmove crab@5\ntempo\t090\ncreep crab@9"
+  expect parse(script).cues.map(cue => cue.tempo) == [none, none, 30, 30, 90]
+  expect parse(script + "\ntempo 20") == parse(script)
+  expect parse("tempo 20") == parse("")
+}
+
+test "a tempo is any whole number from 20 to 1000" {
+  for number in 0..=1100 {
+    expect parse_tempo("{number}").map(tempo => Int(tempo))
+      == if 20 <= number <= 1000 { some(number) } else { none }
+  }
+}
+
+test "any other tempo is a mistake, even if another replaces it" {
+  number =
+    each("", "19", "1001", "+90", "-90", "90.5", "9_0", "1e2", "90 90", "９０", "9".repeat(30))
+  expect mistake_in("{each("enter crab", "pause 1")}\ntempo {number}\ntempo 90")
+    == "line 2: a tempo is from 20 to 1000 beats a minute, written in digits alone"
+}
+
+test "a pause waits through any tempos for its direction" {
+  expect parse("pause 2\ntempo 40\ntempo 90\nenter crab") == parse("tempo 90\npause 2\nenter crab")
+  expect mistake_in("pause 1\ntempo 180\npause 2\nenter crab\n")
+    == "line 3: a pause can't follow another"
+  expect mistake_in("pause 1\nenter crab\npause 2\ntempo 180\ntempo 90\n")
+    == "line 3: a pause can't end the script"
+}
+
 test "any odd character around a direction is a space or a mistake" {
   for code in 0..256 {
     odd = Char(u8(code))
@@ -102,7 +131,8 @@ test "any odd character around a direction is a space or a mistake" {
 
 test "no bytes make the reader panic" (bytes: List<u8>, text: Text) {
   _ = mistake_in(bytes)
-  _ = mistake_in("enter crab\n{each("", "enter ", "exit ", "move ", "move crab@", "pause ")}{text}")
+  start = each("", "enter ", "exit ", "move ", "move crab@", "pause ", "tempo ")
+  _ = mistake_in("enter crab\n{start}{text}")
 }
 
 // With so few names, guests often share one.
