@@ -95,3 +95,14 @@ test "the same guests in the same seats sound the same, however they got there" 
   expect last_playing(roundabout) == last_playing(direct)
   expect last_playing(roundabout + "exit a\nexit b") == last_playing("")
 }
+
+test "the limit goes by the real length, whatever tempo she starts with" {
+  call = tune.parse("A2" + " .".repeat(299), 20)
+  directions = "enter limpet\n" + "move limpet@50\n".repeat(60)
+  expect length(Evening(script.parse(directions), call)) is none
+
+  // The opening takes 901 seconds, twice, and each of the other 61 playings takes 19.
+  pauses = 8820 + 24_255 + 60 * 22_050 + 66_150
+  expect length(Evening(script.parse("tempo 1000\n" + directions), call))
+    == pauses + (2 * 901 + 61 * 19) * 44_100
+}

@@ -1,7 +1,7 @@
 import ./evening { Evening }
 import ./plot { Event, Route }
 import ./stalk { Load, Seat }
-import ./tune
+import ./tune { Note }
 
 fn events_of(script: Str) -> List<Event> { parse(script).cues[1..].map(cue => cue.event) }
 
@@ -149,6 +149,7 @@ type Step =
   | move(Name, Seat)
   | creep(Name, Seat)
   | pause(Hundredths)
+  | tempo(Tempo)
 
 fn line_of(step: Step) -> Text {
   match step {
@@ -158,31 +159,47 @@ fn line_of(step: Step) -> Text {
     :move(name, seat) => "move {name.called}@{seat}"
     :creep(name, seat) => "creep {name.called}@{seat}"
     :pause(time) => "pause {time / 100}.{(time % 100).zero_pad(2)}"
+    :tempo(tempo) => "tempo {tempo}"
   }
 }
 
-// A pause in samples, and then what's on the stalk for each note.
-data Playing { pause: Int, stalks: List<List<Load>> }
+// A pause in samples, and then the notes, with what's on the stalk for each.
+data Playing { pause: Int, notes: List<Note>, stalks: List<List<Load>> }
 
-// The ticket's rules, written plainly, for a tune of three notes.
+const first_tempo = 60
+
+// "A2 - E3 . A3"
+fn call_at(tempo: Tempo) -> List<Note> {
+  beat = 2_646_000 / tempo
+  [
+    Note { key: 45, ring: 2 * beat, silence: 0 },
+    Note { key: 52, ring: beat, silence: beat },
+    Note { key: 57, ring: beat + 44_100, silence: 0 },
+  ]
+}
+
+// The tickets' rules, written plainly, for a tune of three notes.
 type Model {
   sitters: List<(Name, Load)> = [],
   pause: Int? = none,
-  played: List<Playing> = [Playing { pause: 8820, stalks: [[], [], []] }],
+  tempo: Tempo = first_tempo,
+  played: List<Playing> = [
+    Playing { pause: 8820, notes: call_at(first_tempo), stalks: [[], [], []] },
+  ],
 }
 
 fn Model.stalk(self) -> List<Load> { @sitters.map(sitter => sitter.1) }
 
 fn Model.earliest(self, name: Name) -> Int? { @sitters.find_where(sitter => sitter.0 == name) }
 
-fn Model.play(edit self, usual_pause: Int, take stalks: List<List<Load>>) {
+fn Model.play(edit self, usual_pause: Int, take notes: List<Note>, take stalks: List<List<Load>>) {
   pause = @pause.take() else usual_pause
-  @played.push(Playing { pause, stalks })
+  @played.push(Playing { pause, notes, stalks })
 }
 
 fn Model.allows(self, step: Step) -> Bool {
   match step {
-    :enter(_, _) => true
+    :enter(_, _) | :tempo(_) => true
     :exit(name) | :move(name, _) | :creep(name, _) => @earliest(name) is not none
     :pause(_) => @pause is none
   }
@@ -192,11 +209,15 @@ fn Model.follow(edit self, step: Step) {
   match step {
     :enter(name, load) => {
       @sitters.push((name, load))
-      @play(22_050 + 2205 * load.grams.isqrt(), List.filled(3, @stalk()))
+      @play(22_050 + 2205 * load.grams.isqrt(), call_at(@tempo), List.filled(3, @stalk()))
     }
     :exit(name) => {
       _ = @sitters.remove(@earliest(name) else panic("it's allowed"))
-      if @sitters.is_empty() { @play(66_150, [[], [], []]) } else { @play(13_230, [@stalk()]) }
+      if @sitters.is_empty() {
+        @play(66_150, call_at(first_tempo), [[], [], []])
+      } else {
+        @play(13_230, [Note { key: 45, ring: 26_460, silence: 0 }], [@stalk()])
+      }
     }
     :move(name, to) | :creep(name, to) => {
       at = @earliest(name) else panic("it's allowed")
@@ -208,14 +229,15 @@ fn Model.follow(edit self, step: Step) {
         stalks.push(@stalk())
       }
 
-      @play(22_050, stalks)
+      @play(22_050, call_at(@tempo), stalks)
     }
     :pause(time) => @pause = 441 * time
+    :tempo(tempo) => @tempo = tempo
   }
 }
 
 test "any script is played as a plain model plays it" (steps: List<Step>) {
-  var model = Model {}, script = "", line_number = 1
+  var model = Model {}, script = "", line_number = 1, pause_line_number = 0
   for step in steps {
     if not model.allows(step) {
       expect mistake_in("{script}{line_of(step)}\ndance").starts_with("line {line_number}: ")
@@ -224,11 +246,12 @@ test "any script is played as a plain model plays it" (steps: List<Step>) {
 
     model.follow(step)
     script.add("{line_of(step)}\n")
+    if step is :pause(_) { pause_line_number = line_number }
     line_number += 1
   }
 
   if model.pause is not none {
-    expect mistake_in(script) == "line {line_number - 1}: a pause can't end the script"
+    expect mistake_in(script) == "line {pause_line_number}: a pause can't end the script"
     last = Step.enter(:bob, Load { grams: 1, softness: 0, seat: 1 })
     model.follow(last)
     script.add(line_of(last))
@@ -236,10 +259,10 @@ test "any script is played as a plain model plays it" (steps: List<Step>) {
 
   while not model.sitters.is_empty() { model.follow(:exit(model.sitters[0].0)) }
 
-  dinner = Evening(parse(script), tune.parse("A2 - E3 . A3", 60))
+  dinner = Evening(parse(script), tune.parse("A2 - E3 . A3", first_tempo))
   expect model.played == List.filled_by(dinner.scene_count(), at => {
     scene = dinner.scene(at)
     stalks = List.filled_by(scene.notes.size, note => scene.loads_during(note))
-    Playing { pause: scene.pause, stalks }
+    Playing { pause: scene.pause, notes: scene.notes, stalks }
   })
 }
