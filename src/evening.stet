@@ -206,3 +206,42 @@ pub proof fn only_the_loads_set_a_scene(one: Evening, other: Evening, at: Size) 
 
   claim one.scene(at) == other.scene(at)
 }
+
+// If two evenings differ only in their tempos, they have the same pauses, and play the same keys
+// with the same guests in the same seats, note for note.
+pub proof fn a_tempo_changes_only_lengths(one: Evening, other: Evening, at: Size) {
+  require one.call.score == other.call.score, differ_only_in_tempo(one.plot.cues, other.plot.cues)
+  require at < one.scene_count()
+
+  claim if one.scene(at) returns this and other.scene(at) returns that {
+    this.event == that.event
+      and this.pause == that.pause
+      and this.places == that.places
+      and this.notes.size == that.notes.size
+      and every note in 0..this.notes.size {
+        this.notes[note].key == that.notes[note].key
+          and this.loads_during(note) == that.loads_during(note)
+      }
+  }
+
+  // The note that she tries keeps its length too.
+  claim if one.scene(at).event is :departure(_) and not one.scene(at).loads().is_empty() {
+    one.scene(at).notes == other.scene(at).notes
+  }
+
+  places_ignore_tempos(one.plot.cues, other.plot.cues, at + 1)
+}
+
+spec fn differ_only_in_tempo(one: [Cue], other: [Cue]) -> Bool {
+  one.size == other.size and every at, cue in one {
+    cue.event == other[at].event and cue.pause == other[at].pause
+  }
+}
+
+proof fn places_ignore_tempos(one: [Cue], other: [Cue], count: Size) {
+  require differ_only_in_tempo(one, other), count <= one.size
+
+  claim plot.places_of(one[..count]) == plot.places_of(other[..count])
+
+  if count > 0 { places_ignore_tempos(one, other, count - 1) }
+}

@@ -37,7 +37,7 @@ test "the file is the header, and then each scene's pause and notes" (
   loads: FewLoads,
   notes: ShortScore,
 ) {
-  score = notes.map(((key, beats, rests)) => tune.WrittenNote { key, beats, rests })
+  score = notes.map(((key, holds, rests)) => tune.WrittenNote { key, beats: 1 + holds, rests })
   dinner = Evening(
     Plot.of(loads.map(load => Guest { name: "Maud", excuse: "family", load })),
     tune.Tune { score, tempo: 1000 },

@@ -9,7 +9,7 @@ pub type Tempo = Int where 20 <= it <= 1000  // Beats a minute.
 pub data Note { key: Int, ring: Size, silence: Size }
 
 // It's held for `beats`, and then followed by `rests` beats of silence.
-pub data WrittenNote { key: Int, beats: u32, rests: u32 }
+pub data WrittenNote { key: Int, beats: u32, rests: u32 } where beats > 0
 
 // `tempo` is the pace that she starts with.
 pub data Tune { score: List<WrittenNote>, tempo: Tempo } where score.size > 0
@@ -53,6 +53,17 @@ pub fn parse(text: Str, tempo: Tempo) -> Tune uses nothing {
 pub fn Tune.notes(self) -> List<Note> { @notes_at(@tempo) }
 
 pub fn Tune.notes_at(self, tempo: Tempo) -> List<Note> {
+  // They're the same notes at any tempo, and each is heard.
+  claim result.size == @score.size
+  claim every at, note in result { note.key == @score[at].key and note.ring > 0 }
+
+  // A beat is a minute divided by the tempo, in whole samples, and the end gets a second more.
+  claim every at, note in result {
+    note.ring + note.silence
+      == (@score[at].beats + @score[at].rests) * (60 * sample_rate / tempo)
+        + if at == result.size - 1 { sample_rate } else { 0 }
+  }
+
   List.filled_by(@score.size, at => @score[at].played(tempo, is_last: at == @score.size - 1))
 }
 
