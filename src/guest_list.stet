@@ -2,6 +2,7 @@
 import ./evening { Evening, Scene }
 import ./guest { Guest }
 import ./plot
+import ./recording
 import ./stalk { Load, joint_count }
 import ./timbre { Timbre }
 import ./twang { sample_rate }
@@ -11,8 +12,15 @@ pub fn text(dinner: Evening) -> Text {
   claim every guest in dinner.plot.guests { lists_as_inedible(result.bytes, guest) }
   claim result.ends_with("  Guests: {dinner.plot.guests.size}. Edible: 0.\n")
 
+  // An entry's time is the number of samples before its scene's pause, and the last is all of them.
+  claim result.bytes
+    == entries_before(dinner, dinner.scene_count())
+      + total_of(dinner.plot.guests.size, recording.sound_of(dinner).size).bytes
+
   var page = "NOBODY EDIBLE CAME\n", elapsed = 0
   for at in 0..dinner.scene_count() {
+    invariant elapsed == recording.sound_before(dinner, at).size
+    invariant page.bytes == entries_before(dinner, at)
     invariant every who, guest in dinner.plot.guests {
       if who < plot.places_of(dinner.plot.cues[..at]).size { lists_as_inedible(page.bytes, guest) }
     }
@@ -22,8 +30,11 @@ pub fn text(dinner: Evening) -> Text {
     elapsed += scene.length()
   }
 
-  total = "\n{clock(elapsed).pad_start(5)}  Guests: {dinner.plot.guests.size}. Edible: 0.\n"
-  page + total
+  page + total_of(dinner.plot.guests.size, elapsed)
+}
+
+fn total_of(guest_count: Size, elapsed: Int) -> Text {
+  "\n{clock(elapsed).pad_start(5)}  Guests: {guest_count}. Edible: 0.\n"
 }
 
 fn entry_of(scene: Scene, guests: [Guest], elapsed: Int) -> Text {
@@ -100,6 +111,18 @@ table lump(grams: Int) -> Str {
 fn clock(samples: Int) -> Text {
   seconds = samples / sample_rate
   "{seconds / 60}:{(seconds % 60).zero_pad(2)}"
+}
+
+// The title and the first entries, each timed by the recording. A call that panics prints no list.
+spec fn entries_before(dinner: Evening, scenes: Int) -> [u8] {
+  if scenes <= 0 or scenes > dinner.scene_count() { return "NOBODY EDIBLE CAME\n".bytes }
+  start = recording.sound_before(dinner, scenes - 1).size
+  if start <= Int.max_value()
+      and entry_of(dinner.scene(scenes - 1), dinner.plot.guests, start) returns entry {
+    return entries_before(dinner, scenes - 1) + entry.bytes
+  }
+
+  []
 }
 
 // The claims spell out the words for themselves, so that a slip in the code can't change both.

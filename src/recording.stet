@@ -120,7 +120,7 @@ spec fn has_headroom(data: [u8]) -> Bool {
 // one doesn't matter.
 pub spec fn sound_of(dinner: Evening) -> [i16] { sound_before(dinner, dinner.scene_count()) }
 
-spec fn sound_before(dinner: Evening, scenes: Int) -> [i16] {
+pub spec fn sound_before(dinner: Evening, scenes: Int) -> [i16] {
   claim is_within_peak(result)
 
   if scenes <= 0 or scenes > dinner.scene_count() { return [] }
