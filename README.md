@@ -39,11 +39,13 @@ usual, and then follows one direction on each line:
     # The crab won't take a hint.
     enter limpet
     enter crab
+    tempo 60
     creep crab@20
     exit crab
     exit limpet
 
     pause 4.5
+    tempo 360
     enter crab
     move crab@100
     enter sea-cucumber
@@ -54,7 +56,12 @@ usual, and then follows one direction on each line:
 | `exit NAME` | It leaves. She tries a note, or if the stalk is bare, waits and plays the tune. |
 | `move NAME@SEAT` | It takes another seat. She pauses for 0.5 s, and plays the tune. |
 | `creep NAME@SEAT` | The same, but it moves while she plays. For note k of n, it's k/n of the way there, rounded toward its old seat. Holds and rests aren't notes. |
-| `pause SECONDS` | Replaces the pause of the next direction, which has to be one of those four. It's from 0.1 to 60, with two decimals at most. |
+| `pause SECONDS` | Replaces the pause of the next of those four, and only a `tempo` may come between. It's from 0.1 to 60, with two decimals at most. |
+| `tempo N` | From here until the next `tempo`, arrivals, moves and creeps get the tune at N beats a minute. It's from 20 to 1000, in digits alone. It takes no time, and isn't listed. |
+
+She starts at `--tempo`, or 180 without it. **On a bare stalk she always plays at that first pace,**
+so that the opening returns exactly, and the script's tempo goes on with the next guest. Pauses keep
+their lengths at any tempo, and so does the note that she tries after a departure.
 
 A name has to be aboard. It matches in any ASCII case, and a space, a hyphen and an underscore count
 alike. If several match, it means the one who entered earliest, wherever it has moved since. When the
@@ -86,19 +93,26 @@ Proved, for every input on which the program doesn't stop with a panic:
 - **Overtones stay under the note.** Each starts at no more than 3/4 of the lowest partial's level,
   even counting all the overtones up to 2.5 semitones above it, and decays at least 4/3 as fast.
 - **The opening returns exactly.** Whoever came, the file begins with a short pause and the whole
-  tune on a bare stalk, and ends with the same bytes. They also come back whenever the stalk is bare.
+  tune on a bare stalk, and ends with the same bytes. They also come back whenever the stalk is bare,
+  whatever tempo a script has set.
 - **Nothing clips.** No sample in the file is beyond 29,000 of 32,767, and the step that sets a
   twang's level scales the whole wave by one factor. That doesn't cover the curve that a player
   draws between the samples, which on high notes can pass full scale by about 0.7 dB.
 - **The file holds the evening:** a header whose sizes are true, and then each scene's pause and
-  twangs. Its sound depends only on the tune, on the events and their pauses, and on the guests'
-  weights, softnesses and seats.
+  twangs. Its sound depends only on the tune, on the events with their pauses and tempos, and on the
+  guests' weights, softnesses and seats.
 - **Who is aboard.** Each event adds, takes away or reseats just one guest, and each guest arrives
   once and leaves once. Those left at the end go earliest first, and without a script that's all of
   them. Reading a script, and finding the guest that a name means, are only tested.
 - **What she plays.** An arrival gets the whole tune after 0.55 to 1.6 s, and a move gets it after
   0.5 s, unless the script chose the pause. For note k of n, a guest who creeps is k/n of the way
   there, rounded toward its old seat, and nobody else stirs.
+- **A tempo changes only lengths.** Evenings that differ only in their tempos have the same pauses,
+  and the same notes with the same guests in the same seats. The note that she tries keeps its length
+  too. An arrival or a move is played at its own tempo, with a second more for the tune's end. Which
+  tempo a script gives it, and how a note's time is split between ring and rest, are only tested.
+- **The list keeps the recording's time.** Each entry is timed by the number of samples before its
+  pause, and the last line by all of them. Writing that as minutes and seconds is only tested.
 - **Every guest is listed as inedible,** with its name, weight, softness, seat and excuse. That
   it's listed just once, even if two are identical, is only tested.
 
@@ -120,10 +134,10 @@ Only tested:
 - The bare stalk is in tune, and the sour note, the gong and the thud measure as such in the WAV file.
 - A guest's weight, softness and seat do change the sound, and the same command makes the same file.
 - A script is followed as it's written. Drawn scripts are compared with a plain model of the rules,
-  for each pause, each note's seats and the line of a mistake. A script of only arrivals makes the
-  same file and list as `--guest`.
+  for each pause, each note's length and seats, and the line of a mistake. A script of only arrivals
+  makes the same file and list as `--guest`.
 - Reading tunes and guests, the seed's choices, the rest of the header, and the rest of the guest
-  list, such as its order and its times.
+  list, such as its pictures and verdicts.
 - The sound and the list end up in separate places, and the exit code is 1 if either is lost.
 
 Checked as it runs:
