@@ -81,66 +81,75 @@ follow: whoever is aboard, they start out weaker and die away sooner. The pair's
 under its lower half too, though it may ring longer.
 
 ## What's proved, and what's tested
+A twang is a sum of pure tones, called *partials*. They come in pairs. The lowest pair is the note,
+and the rest are its overtones.
+
 Proved, for every input on which the program doesn't stop with a panic:
-- **Added weight raises no partial.** In the sorted list that a twang is made from, none is higher
-  than it was, at any seat and whoever is there already. That includes all rounding, and every
-  arrival in a script, though a move may raise the pitch. Turning the partials into samples is only
-  tested.
+- **Added weight raises no partial,** at any seat and whoever is there already, even by rounding.
+  The lowest is no higher than it was, nor is the second lowest, and so on. So no arrival raises
+  one, though a move may.
 - **The same guests in the same seats have the same partials,** exactly, in whatever order they came.
-  Each twang is made from just those partials and its note.
+  A twang is made from just those partials, and its note's pitch and length.
 - **The lowest partial is the strongest.** Each higher one is at most about 4/5 as strong, both at
-  the start and summed over its whole ring. The note's own higher half may still outlast the lower.
-- **Overtones stay under the note.** Each starts at no more than 3/4 of the lowest partial's level,
-  even counting all the overtones up to 2.5 semitones above it, and decays at least 4/3 as fast.
-- **The opening returns exactly.** Whoever came, the file begins with a short pause and the whole
-  tune on a bare stalk, and ends with the same bytes. They also come back whenever the stalk is bare,
-  whatever tempo a script has set.
-- **Nothing clips.** No sample in the file is beyond 29,000 of 32,767, and the step that sets a
-  twang's level scales the whole wave by one factor. That doesn't cover the curve that a player
-  draws between the samples, which on high notes can pass full scale by about 0.7 dB.
-- **The file holds the evening:** a header whose sizes are true, and then each scene's pause and
-  twangs. Its sound depends only on the tune, on the events with their pauses and tempos, and on the
-  guests' weights, softnesses and seats.
-- **Who is aboard.** Each event adds, takes away or reseats just one guest, and each guest arrives
-  once and leaves once. Those left at the end go earliest first, and without a script that's all of
-  them. Reading a script, and finding the guest that a name means, are only tested.
-- **What she plays.** An arrival gets the whole tune after 0.55 to 1.6 s, and a move gets it after
-  0.5 s, unless the script chose the pause. For note k of n, a guest who creeps is k/n of the way
-  there, rounded toward its old seat, and nobody else stirs.
-- **A tempo changes only lengths.** Evenings that differ only in their tempos have the same pauses,
-  and the same notes with the same guests in the same seats. The note that she tries keeps its length
-  too. An arrival or a move is played at its own tempo, with a second more for the tune's end. Which
-  tempo a script gives it, and how a note's time is split between ring and rest, are only tested.
-- **The list keeps the recording's time.** Each entry is timed by the number of samples before its
-  pause, and the last line by all of them. Writing that as minutes and seconds is only tested.
+  the start and summed over its whole ring. The note's higher half may still outlast its lower.
+- **Overtones start weaker and die sooner.** Each starts at no more than 3/4 of the lowest partial's
+  level, even together with those up to 2.5 semitones above it, and fades at least 4/3 as fast. One
+  can still be the strongest for a moment, when the note's two halves cancel in a beat.
+- **The opening returns exactly.** The recording begins with a short pause and the whole tune on a
+  bare stalk. That tune comes back, sample for sample, whenever the stalk is bare, whatever tempo a
+  script has set, and it ends the recording.
+- **Nothing clips.** No sample is beyond 29,000 of 32,767, and the step that sets a twang's level
+  scales it as a whole, and cuts off no crest. The curve that a player draws between the samples
+  isn't covered, and on high notes it can pass full scale by about 0.7 dB.
+- **The file holds the evening:** a header whose sizes are true, and then each pause and twang in
+  order. The sound depends only on the tune, the tempos, the pauses, the comings, goings and moves,
+  and the guests' weights, softnesses and seats.
+- **Each guest arrives once and leaves once,** and only one comes, goes or moves at a time. Those
+  still aboard at the end leave earliest first. Without a script, nobody leaves until all have come.
+- **Each arrival and move gets a pause and the whole tune.** The pause is 0.55 to 1.6 s for an
+  arrival and 0.5 s for a move, unless the script chose it. For note k of n, a guest who creeps is
+  k/n of the way there, rounded toward its old seat, and nobody else stirs.
+- **A tempo changes only lengths.** The pauses, the notes of the tune, who sits where for each, and
+  the note that she tries after a departure all stay the same. Each note with its rests lasts its
+  number of beats, and the tune's end gets a second more. How much of that time is ring and how much
+  is silence is only tested.
+- **The list counts time as the recording does,** up to the start of each entry's pause, and to the
+  end for the last line. That the printed time shows this count, rounded down to a second, is only
+  tested.
 - **Every guest is listed as inedible,** with its name, weight, softness, seat and excuse. That
   it's listed just once, even if two are identical, is only tested.
 
-The proofs about the file are about the bytes that src/recording.stet passes through its `put`, and
-the one about the list is about its text. That exactly those are saved and printed is only tested.
+Three jobs lie outside all of those proofs, and are only tested:
+- **Reading the tune, the guests and the script.** That includes which guest a name means, and which
+  directions a `pause` or a `tempo` reaches.
+- **Turning partials into samples.** So it isn't proved that a twang can be heard, or that the pitch
+  you hear follows the partials.
+- **Saving the sound and printing the list,** exactly as they were made.
 
 The compiler also checks that no clock or fresh random number is used to read the tune, pick the
 guests or make the sound.
 
-Only tested:
+Also only tested:
 - The modes are the right ones. They're compared with a textbook formula, and with a chain that's
   moved step by step by Newton's law.
 - A twang is the sum of its partials. It's compared with a plain sum of sines, for drawn guests.
 - The note is the strongest tone, except in the brief dips of its beat. That's measured in the first
   three seconds of the samples, for drawn guests and piles of them, with the note at 220 Hz.
 - A guest that joins a heap by the root doesn't raise the strongest tone of a whole twang of A2.
-  That tone can still move up within the note's pair, in a twang's tail or in a very low thud.
+  That tone can still rise by a semitone or so in a twang's tail, or in a very low note that's a thud
+  or very short.
 - The note's pair are within 2.5 semitones, and partials are turned down, not silenced.
 - The bare stalk is in tune, and the sour note, the gong and the thud measure as such in the WAV file.
 - A guest's weight, softness and seat do change the sound, and the same command makes the same file.
 - A script is followed as it's written. Drawn scripts are compared with a plain model of the rules,
   for each pause, each note's length and seats, and the line of a mistake. A script of only arrivals
   makes the same file and list as `--guest`.
-- Reading tunes and guests, the seed's choices, the rest of the header, and the rest of the guest
-  list, such as its pictures and verdicts.
+- The seed's choices, the rest of the header, and the rest of the guest list, such as its pictures
+  and verdicts. Its "rings 4.6 s" is how long a twang would ring if she let it, at any tempo.
 - The sound and the list end up in separate places, and the exit code is 1 if either is lost.
 
 Checked as it runs:
 - The recording fits in a WAV file, which holds about 13 hours.
-- Each mode's pitch, level and decay are within wide ranges, which the proof about overtones starts
-  from. If one weren't, the program would panic. Tests with the greatest piles stay well inside them.
+- Each mode's pitch, level and decay are within wide ranges, which the proofs about the partials'
+  strength start from. If one weren't, the program would panic. Tests with the greatest piles stay
+  well inside them.
