@@ -1,5 +1,54 @@
 # Reviews
 
+## 2027-01-07, second review, at 611d107
+**One bug found.** The sound was measured, and not listened to.
+
+### Bug: an arrival can lift a thud's strongest tone, at ordinary notes and full length
+**Input.** `-t A2 -g crab@13,weight=500,softness=55 -g sea-cucumber@7`. Take the spectrum of each
+whole twang, with no window. The crab's is samples 138,180 to 196,980, and the next is 241,080 to
+299,880.
+
+**The right answer.** The sea cucumber leaves the strongest tone at 79.2 Hz or lower. SPEC.md says
+that added weight never raises the pitch. Rule 1 in NOTES.md says that the pitch is the strongest
+tone in the recording, and counts the pair as one pitch only if the lower half is the stronger over
+the whole twang. README.md allows a rise only in a twang's tail or a very low note, and this is the
+whole of the note that her own tune begins with.
+
+**What it did.** The strongest tone rose to 86.0 Hz, by nearly a semitone and a half. The lower half,
+at 77.4 Hz, is a separate and weaker peak. Her own tune's first note does the same, without `-t`.
+
+| Options | Before the last arrival | After it | The higher half's lead, before and after |
+|-|-|-|-|
+| those above | 79.2 Hz | 86.0 Hz | -0.09 dB, 0.13 dB |
+| `-t A2 -g crab@13,weight=334,softness=48 -g sea-cucumber@8,weight=188` | 89.4 Hz | 92.2 Hz | -0.41 dB, 0.41 dB |
+| `-t A3 -g sea-pig@26 -g sea-cucumber@9` | 173.5 Hz | 182.1 Hz | -0.03 dB, 0.01 dB |
+| `-t G6 -g crab@11,weight=300,softness=47 -g sea-cucumber@3` | 1,373 Hz | 1,428 Hz | -0.25 dB, 0.12 dB |
+
+The halves are nearly level in each of those, so the rise may be hard to hear. On high notes the
+higher half can win clearly, with one guest. `-t A6 -g sea-cucumber@12` has its higher half, at
+1,702 Hz, 5 dB over its lower, at 1,679 Hz. That's no rise from the bare stalk, but the lower half
+should be the stronger. With it at seats 10 to 12, the higher half leads on every note from D6 up.
+
+Each case that was found has a soft guest in about the first quarter of the stalk. A rise of over
+20 cents came in 63 of 600 pairs that were picked near the first case, and in 3 of 720 pairs of
+species at their own weights. The claims are about partials, and this doesn't contradict them. If
+rule 1 means only the partials' strengths, and not what's measured in the file, then it's the rule's
+words and README.md's list of exceptions that are wrong.
+
+### What else was tried
+- **The command line.** About 100 commands had repeated, joined or empty options, the extreme seeds,
+  notes at the ends of the range, and names in other scripts, with emoji or with invisible characters.
+- **Seeds.** In 5,000 more, every guest had its species' effect, and a weight within its range.
+- **Tuning, and the list against the sound.** All 72 bare notes are within 0.3 cents. In 2,394 drawn
+  arrivals from A#3 to B6, only one raised the strongest tone measurably, which led to the bug. In
+  403 more, a twang fell 30 dB in no less than about 3/5 of the time that the list says it rings.
+- **Files.** Folders, names of 255 bytes or that aren't UTF-8, a `dinner.wav` that's a link or is
+  standard output, `/dev/fd`, a write cut off by a size limit, and a slow pipe at each end.
+- **Size.** 16,000 short scenes, five hours of sound, took under five minutes, in proportion to
+  4,000. A script of 100,000 arrivals was refused in 4 s.
+- **The release.** README.md's command builds it from a clean clone. It made the same bytes as
+  `stet build` for the 13 commands that were compared.
+
 ## 2027-01-07, at 676d851
 **No bug found.** The sound was measured, and not listened to.
 
