@@ -1,5 +1,6 @@
 // These tests run the real main on a simulated machine.
 import server/scenarios { CommandResult, read_file_bytes, run_command, write_file }
+import ./listener
 import ./stalk { Load }
 
 fn with_tool(scene: fn()) { scenarios.run(main, autostart: false, scene) }
@@ -78,6 +79,27 @@ test "a guest's weight, softness and seat change the sound, and its name doesn't
     for other in ["crab@87", "crab,weight=71", "crab,softness=1"] {
       expect recording_of("-t A2 -g {other}") != crab
     }
+  })
+}
+
+// The strongest tone of the one twang that a recording has at this sample.
+fn hertz_at(file: [u8], start: Int) -> F64 {
+  bytes = file[44 + 2 * start..][..2 * (14_700 + 44_100)]
+  listener.strongest_hertz(List.filled_by(bytes.size / 2, at => {
+    i16.wrap(bytes.le16(2 * at) else panic("a sample has two bytes"))
+  }))
+}
+
+test "a sea cucumber that joins a soft guest near the root doesn't lift the thud" with scenarios {
+  (arguments, first, second) = each(
+    ("-t A2 -g crab@13,weight=500,softness=55 -g sea-cucumber@7", 138_180, 241_080),
+    ("-t A2 -g crab@13,weight=334,softness=48 -g sea-cucumber@8,weight=188", 129_360, 238_875),
+    ("-t A3 -g sea-pig@26 -g sea-cucumber@9", 116_130, 219_030),
+    ("-t G6 -g crab@11,weight=300,softness=47 -g sea-cucumber@3", 127_155, 230_055),
+  )
+  with_tool(() => {
+    file = recording_of(arguments)
+    expect hertz_at(file, second) <= hertz_at(file, first)
   })
 }
 

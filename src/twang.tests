@@ -1,3 +1,4 @@
+import ./listener { strength_of }
 import ./stalk { Grams, Load, Seat }
 
 fn hard(grams: Grams, seat: Seat) -> Load { Load { grams, softness: 0, seat } }
@@ -81,19 +82,6 @@ test "any loads make a twang that starts and ends at rest, with no flat top" (lo
 
 // The listener measures the samples a frame at a time. It's told only at which pitches to listen.
 const frame_size = 2048
-
-fn strength_of(frame: [F64], hertz: F64) -> F64 {
-  step = tau * hertz / F64(sample_rate)
-  feedback = 2.0 * step.cos()
-  var last = 0.0, earlier = 0.0
-  for value in frame {  // Goertzel's recurrence, for one line of the spectrum.
-    next = value + feedback * last - earlier
-    earlier = last
-    last = next
-  }
-
-  (last - earlier * step.cos()).hypot(earlier * step.sin())
-}
 
 // Expects the note to be the strongest tone in each frame, until the twang has fallen by 60 dB or
 // three seconds are up. The note is tuned to 220 Hz, so that a frame is long enough to tell it from
