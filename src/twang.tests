@@ -1,5 +1,5 @@
 import ./listener { strength_of }
-import ./stalk { Grams, Load, Seat }
+import ./stalk { Grams, Load, Seat, Softness }
 
 fn hard(grams: Grams, seat: Seat) -> Load { Load { grams, softness: 0, seat } }
 fn pure(pitch: F64, decay: F64 = 0.0) -> Partial { Partial { pitch, level: 1.0, decay } }
@@ -165,4 +165,89 @@ test "nor does any guest that joins a heap which resonates with the note" {
   heap = List.filled(each(8, 12, 16) / seat, hard(500, seat))
   newcomer = Load { grams: each(20, 120), softness: each(0, 100), seat }
   expect strongest_hertz(heap + [newcomer]) <= strongest_hertz(heap)
+}
+
+type Key = Int where 45 <= it <= 95               // From A2 to B6.
+type Ring = Int where 14_700 <= it <= 4 * 14_700  // From a third of a second.
+
+fn hertz_of(key: Key) -> F64 { 110.0 * (F64(key - 45) / 12.0).exp2() }
+fn sharpened(hertz: F64, cents: F64) -> F64 { hertz * (cents / 1200.0).exp2() }
+
+fn heard_hertz(loads: [Load], key: Key, ring: Size) -> F64 {
+  listener.strongest_hertz(twang(stalk.partials(loads), hertz_of(key), ring))
+}
+
+fn expect_no_lift(take aboard: List<Load>, arrivals: [Load], key: Key, ring: Size = 14_700) {
+  var before = heard_hertz(aboard, key, ring)
+  for newcomer in arrivals {
+    aboard.push(newcomer)
+    after = heard_hertz(aboard, key, ring)
+    expect after <= sharpened(before, 25.0)
+    before = after
+  }
+}
+
+type Arrivals = List<Load> where 1 <= it.size <= 4
+
+test "whoever is aboard, no arrival lifts a whole twang's strongest tone" (
+  piles: Piles,
+  arrivals: Arrivals,
+  key: Key,
+  ring: Ring,
+) {
+  set_time_limit(120s)
+  expect_no_lift(piles.flat_map(((load, count)) => List.filled(count, load)), arrivals, key, ring)
+}
+
+// The strongest tone jumps at a tipping point, which one drawn arrival seldom crosses. A queue of
+// them goes all the way from a ring to a thud.
+test "nor does any of a queue of soft guests" {
+  set_time_limit(120s)
+  queue = List.filled(12, Load { grams: each(5, 40), softness: 100, seat: each(4, 12, 25) })
+  expect_no_lift([hard(each(1, 20), 100)], queue, each(45, 69, 95))
+}
+
+// Nor can it jump far, if it never strays from the lowest partial, which is proved not to rise. The
+// sharp start alone can be worth half a semitone.
+test "a note that can be heard has its strongest tone at its lowest partial" (
+  piles: Piles,
+  loads: Arrivals,
+  key: Key,
+  ring: Ring,
+) {
+  set_time_limit(120s)
+  aboard = piles.flat_map(((load, count)) => List.filled(count, load)) + loads
+  lowest = stalk.partials(aboard)[0].pitch * hertz_of(key)
+  if lowest >= 20.0 {
+    expect sharpened(lowest, -50.0) <= heard_hertz(aboard, key, ring) <= sharpened(lowest, 70.0)
+  }
+}
+
+fn pile(count: Size, grams: Grams, softness: Softness, seat: Seat) -> List<Load> {
+  List.filled(count, Load { grams, softness, seat })
+}
+
+// A search for the worst arrivals found these, each of which is a tipping point of another kind.
+test "a high note's sharp start doesn't tip it over to its higher half" {
+  expect_no_lift(pile(1, 14, 50, 100), pile(12, 3, 100, 15), 92)
+}
+
+test "a short, deep note doesn't tip over to an overtone that's close above it" {
+  expect_no_lift(pile(100, 500, 0, 4) + pile(2, 499, 0, 100), pile(1, 456, 0, 73), 45)
+}
+
+test "an overtone that comes close doesn't drag a deep thud up" {
+  expect_no_lift(pile(19, 500, 100, 3) + pile(19, 464, 100, 2), pile(1, 131, 100, 78), 45)
+}
+
+test "a soft guest doesn't lift a deep gong by blurring its two halves together" {
+  expect_no_lift(pile(40, 500, 0, 100) + pile(2, 482, 0, 35), pile(1, 463, 100, 94), 45, 39_340)
+}
+
+test "a hard guest doesn't lift a heap of jelly by letting it swing" {
+  expect_no_lift(pile(26, 500, 100, 91), pile(4, 500, 0, 100), 45)
+}
+
+test "no weight drags a note so low that its strongest tone flickers between 0 Hz and a swing" {
+  expect_no_lift(pile(1164, 500, 0, 100), pile(20, 500, 0, 55), 45)
 }

@@ -59,6 +59,10 @@ assert max(map(abs, samples_of(dinner))) == 29000
 opening = hashlib.sha256(dinner[44 : 44 + 2 * 6 * RATE]).hexdigest()
 assert opening.startswith("ff7c2eff34e649e8d790050abd355f8c"), "the bare twang has changed"
 
+# The crab's tune ends at 19.65 s.
+regulars = hashlib.sha256(dinner[44 : 44 + 2 * 866_565]).hexdigest()
+assert regulars.startswith("c9003cf08d31300df814710642865c52"), "the limpet or crab has changed"
+
 piped = run("-o", "-")
 assert piped.stdout == dinner, "the same command made another recording"
 assert piped.stderr == usual.stdout, "the list goes to standard error when the sound is piped"
