@@ -1,18 +1,16 @@
 # Notes
 
 ## Open questions
-- Should a `tempo` reach a bare stalk? The ticket says that it sets her pace "until the next
-  `tempo`", but SPEC.md and rule 3 say that the opening returns exactly, and the ticket doesn't lift
-  that. So on a bare stalk she plays at the pace that she started with, and the script's tempo takes
-  over again with the next guest. A script therefore can't end on a slower or faster tune.
+None.
 
 ## Rules that must always hold
 1. Added weight never raises the pitch, wherever it sits and whoever is there already. So no arrival
-   does, though a move may. The pitch is the strongest tone in the recording, and that's always the
-   note: the stalk's lowest tone, or the pair that beat there. The pair is one pitch, so long as
-   added weight raises neither half and the lower is the stronger over the whole twang. From the
-   start of a twang until it has died away, no overtone is stronger, except in the brief dips of a
-   beat. A brief dip is under a third of a second, or longer for a note below hearing.
+   does, though a move may. The pitch is the strongest tone of a whole twang in the recording. On
+   any note from A2 up that's held for a third of a second or more, however soon its sound dies, no
+   arrival lifts it by over 25 cents. On every note, added weight raises no partial, and the lowest
+   is the strongest. From the start of a twang until it has died away, no overtone is stronger than
+   the note, except in the brief dips of a beat. A brief dip is under a third of a second, or longer
+   for a note below hearing.
 2. The tone depends on the guests' weight, softness and seat, and on nothing else about them. The
    same guests in the same seats give the same twang for a note of the same length, sample for
    sample, however they got there.
@@ -52,9 +50,12 @@
 - There's one stalk, so each note stops the one before it.
 - A tune has to begin with a note. Its last note, or the rest after it, lasts a second longer.
 - A note rings for at most 30 seconds, and the rest of its length is silence.
-- Every twang has the same peak, and starts a little sharp, whoever is aboard.
+- Every twang has the same peak, and starts a little sharp, whoever is aboard. That can make a short
+  or high note measure sharp, and isn't a change of pitch.
 - A great weight can drag the note below what a speaker plays. It's still the strongest tone in the
-  file.
+  file. Nothing is played below 3 Hz, however flat the list says that it is.
+- A heap of jelly can't stop a deep note within its first few swings, so the deeper such a thud is,
+  the longer it rings, up to about 0.4 s.
 - There's no picture.
 - Guests may share a seat, and a species may come more than once.
 - A seed invites one or two sour guests, one or two gongs and one thud, in that order. Each weighs

@@ -80,6 +80,15 @@ The lowest of those pairs is the note. Its overtones are held under it, so that 
 follow: whoever is aboard, they start out weaker and die away sooner. The pair's higher half is held
 under its lower half too, though it may ring longer.
 
+A brief or deep sound blurs its tones together, so a twang is put *in focus* before it's played
+(src/focus.stet). The more a note is muffled or dragged down, the more its lower half takes over from
+its higher, and overtones that would blur into it are turned down. So a thud doesn't beat.
+
+**On any note from A2 up that's held for a third of a second or more, no arrival lifts the whole
+twang's strongest tone by over 25 cents.** That allows for the blur, and for the sharp start that
+every twang has. A lower or shorter note can be too few cycles to have a clear pitch, and may rise
+further.
+
 ## What's proved, and what's tested
 A twang is a sum of pure tones, called *partials*. They come in pairs. The lowest pair is the note,
 and the rest are its overtones.
@@ -95,6 +104,8 @@ Proved, for every input on which the program doesn't stop with a panic:
 - **Overtones start weaker and die sooner.** Each starts at no more than 3/4 of the lowest partial's
   level, even together with those up to 2.5 semitones above it, and fades at least 4/3 as fast. One
   can still be the strongest for a moment, when the note's two halves cancel in a beat.
+- **Focusing changes no partial's pitch, and only favors the lowest.** That one gets no quieter or
+  briefer, and no other gets louder or longer.
 - **The opening returns exactly.** The recording begins with a short pause and the whole tune on a
   bare stalk. That tune comes back, sample for sample, whenever the stalk is bare, whatever tempo a
   script has set, and it ends the recording.
@@ -132,12 +143,13 @@ guests or make the sound.
 Also only tested:
 - The modes are the right ones. They're compared with a textbook formula, and with a chain that's
   moved step by step by Newton's law.
-- A twang is the sum of its partials. It's compared with a plain sum of sines, for drawn guests.
+- A twang is the sum of its partials, in focus. It's compared with a plain sum of sines, for drawn
+  guests.
 - The note is the strongest tone, except in the brief dips of its beat. That's measured in the first
   three seconds of the samples, for drawn guests and piles of them, with the note at 220 Hz.
-- A guest that joins a heap by the root doesn't raise the strongest tone of a whole twang of A2.
-  That tone can still rise by a semitone or so in a twang's tail, or in a very low note that's a thud
-  or very short.
+- No arrival lifts a whole twang's strongest tone, within the limit above. That's measured in the
+  spectrum of the samples, with no window, for drawn guests, piles, notes and lengths, and for the
+  worst cases that a search found. It isn't promised of a part of a twang, such as its tail.
 - The note's pair are within 2.5 semitones, and partials are turned down, not silenced.
 - The bare stalk is in tune, and the sour note, the gong and the thud measure as such in the WAV file.
 - A guest's weight, softness and seat do change the sound, and the same command makes the same file.
@@ -145,7 +157,8 @@ Also only tested:
   for each pause, each note's length and seats, and the line of a mistake. A script of only arrivals
   makes the same file and list as `--guest`.
 - The seed's choices, the rest of the header, and the rest of the guest list, such as its pictures
-  and verdicts. Its "rings 4.6 s" is how long a twang would ring if she let it, at any tempo.
+  and verdicts. Its "rings 4.6 s" is how long a twang would ring if she let it, at any tempo. It's
+  worked out before focusing, which keeps it to within a fifth, or a tenth of a second.
 - The sound and the list end up in separate places, and the exit code is 1 if either is lost.
 
 Checked as it runs:

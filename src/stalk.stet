@@ -24,6 +24,7 @@ pub data Partial {
   pitch: F64,  // As a multiple of the bare stalk's lowest frequency.
   level: F64,  // At the moment of release. Its sign is its phase.
   decay: F64,  // The level is multiplied by e^-decay each second.
+  is_overtone: Bool = false,
 }
 
 // The modes that are sounded in each plane. The rest are too faint to hear.
@@ -44,7 +45,9 @@ pub fn partials(loads: [Load]) -> List<Partial> {
   claim is_rising(result.map(partial => partial.pitch))
 
   // The lowest is the nod's half of the note, and nothing starts out louder.
-  claim result[0].pitch == pitch_of(:nod, loads, 0) and result[0].level > 0.0
+  claim result[0].pitch == pitch_of(:nod, loads, 0)
+    and result[0].level > 0.0
+    and result[0].decay > 0.0
   claim every partial in result { partial.level.abs() <= result[0].level }
 
   // The lowest is clearly the strongest, so that the ear doesn't move up to another.
@@ -80,7 +83,7 @@ fn by_pitch(partials: [Partial]) -> List<Partial> {
 
 fn note_then_overtones(loads: [Load]) -> List<Partial> {
   claim identical(result.map(partial => partial.pitch), sounded_pitches(loads))
-  claim is_audible(result[0]) and 0.0 < result[1].level <= result[0].level
+  claim is_audible(result[0]) and is_tame(result[0]) and 0.0 < result[1].level <= result[0].level
   claim are_under(result[2..], result[0])
   claim every partial in result[1..] { is_weaker(partial, result[0]) }
 
@@ -118,9 +121,15 @@ fn voice_of(plane: Plane, loads: [Load]) -> Voice {
   claim every mode, partial in result { identical(partial.pitch, pitch_of(plane, loads, mode)) }
 
   partials_in(plane, loads, mode_count).map(mode => {
-    Partial { ..mode, level: mode.level * skull_gain(mode.pitch) * plane.loudness }
+    level = mode.level * skull_gain(mode.pitch) * plane.loudness
+    decay = if mode.is_overtone { mode.decay } else { min(mode.decay, fastest_decay(mode.pitch)) }
+    Partial { ..mode, level, decay }
   })
 }
+
+// A heap of jelly would soak up a deep note before it had swung, and leave it a pitch that rose as
+// hard guests freed it. So the note lasts for a few swings of A2, or as long as a thud can.
+fn fastest_decay(pitch: F64) -> F64 { max(140.0 * pitch, 8.0) }
 
 // Partials within this ratio add up to one tone. The note's own pair can be nearly this far apart.
 const tone_width = 1.16
@@ -146,7 +155,7 @@ fn kept_under(lowest: Partial, overtones: [Partial]) -> List<Partial> {
   kept = overtones.map(overtone => {
     together = level_around(overtone, overtones)
     Partial {
-      pitch: overtone.pitch,
+      ..overtone,
       level: overtone.level * if together > limit { limit / together } else { 1.0 },
       decay: max(overtone.decay, least_overtone_decay * lowest.decay),
     }
@@ -190,7 +199,7 @@ fn partials_in(plane: Plane, loads: [Load], count: Size) -> List<Partial> {
     pitch = (F64(rate) / F64(bare_rate)).sqrt()
     swings = unit_swings(weights, rate)
     level = swings[index_of(plucked_seat)] * swings[index_of(1)] * F64(resonance.one) / F64(rate)
-    Partial { pitch, level, decay: decay_of(weights, jelly, swings, pitch) }
+    Partial { pitch, level, decay: decay_of(weights, jelly, swings, pitch), is_overtone: mode > 0 }
   })
 }
 

@@ -28,12 +28,19 @@ test "a sea cucumber at seat 59 drags A2 down to 69 and 75 Hz, and soaks it up" 
   expect (110.0 * heard[1].pitch).is_near(75.04, 0.01) and heard[1].decay.is_near(58.35, 0.01)
 }
 
-test "the note has the pitch and the ring of each plane's lowest mode" (loads: List<Load>) {
+test "the note has the pitch and the ring of each plane's lowest mode, if that lets it swing" (
+  loads: List<Load>,
+) {
   heard = partials(loads)
   for plane in Plane.all {
     mode = partials_in(plane, loads, 1)[0]
-    expect heard.any(partial => partial.pitch == mode.pitch and partial.decay == mode.decay)
+    decay = min(mode.decay, max(140.0 * mode.pitch, 8.0))
+    expect heard
+      .filter(partial => not partial.is_overtone)
+      .any(partial => partial.pitch == mode.pitch and partial.decay == decay)
   }
+
+  expect heard.count(partial => not partial.is_overtone) == 2
 }
 
 test "the order of the loads doesn't matter" (a: Load, b: Load, c: Load, shares_seat: Bool) {

@@ -42,3 +42,8 @@ test "a seed with two heavy gongs still ends in a thud" {
   loads = guest.invite(each(194, 494, 742)).map(one => one.load)
   expect of(stalk.partials(loads)).verdict == :thud
 }
+
+test "a heap of jelly is a thud, however far it drags the note down" {
+  expect heard("sea-cucumber@{each(10, 100)},weight=500 ".repeat(each(1, 10, 40, 1000))).verdict
+    == :thud
+}

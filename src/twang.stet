@@ -1,5 +1,6 @@
 // Turns the stalk's partials into the samples of one twang.
 import math { pi, tau }
+import ./focus
 import ./stalk { Partial }
 
 pub const sample_rate = 44_100
@@ -10,6 +11,10 @@ pub const peak_level = 29_000
 // Partials above this are left out, since near half the sample rate they'd fold back as other
 // tones.
 const highest_hertz = 18_000.0
+
+// Nothing swings more slowly than this, which is once in a third of a second. With less than a
+// swing, the strongest tone would flicker between 0 Hz and the note.
+const lowest_hertz = 3.0
 
 // A stalk that's pulled aside is tighter, so each twang starts a little sharp and then settles.
 const sharpness = 0.03
@@ -24,7 +29,7 @@ pub fn twang(partials: [Partial], hertz: F64, length: Size) -> List<i16> {
   claim every sample in result { -peak_level <= sample <= peak_level }
 
   var wave = List.filled(length, 0.0)
-  for partial in partials {
+  for partial in focus.focused(partials) {
     if partial.pitch * hertz < highest_hertz { add_partial(edit wave, partial, hertz) }
   }
 
@@ -38,7 +43,7 @@ const block_size = 32
 const inaudible_level = 1e-7
 
 fn add_partial(edit wave: [F64], partial: Partial, hertz: F64) {
-  speed = tau * hertz * partial.pitch
+  speed = max(tau * hertz * partial.pitch, tau * lowest_hertz)
   shrink = (-partial.decay / F64(sample_rate)).exp()
   for start in 0..wave.size by block_size {
     level = partial.level * (-partial.decay * seconds_at(start)).exp()

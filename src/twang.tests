@@ -48,7 +48,8 @@ fn plain_sample(partials: [Partial], hertz: F64, at: Int, length: Int) -> F64 {
   time = F64(at) / 44100.0
   clock = plain_clock(at)
   pull = partials.filter(partial => partial.pitch * hertz < 18_000.0).sum(partial => {
-    partial.level * (-partial.decay * time).exp() * (tau * hertz * partial.pitch * clock).cos()
+    turns = max(hertz * partial.pitch, 3.0) * clock
+    partial.level * (-partial.decay * time).exp() * (tau * turns).cos()
   })
 
   rise = min(F64(at) / 88.0, 1.0)
@@ -59,9 +60,13 @@ fn plain_sample(partials: [Partial], hertz: F64, at: Int, length: Int) -> F64 {
 type Hertz = Int where 32 <= it <= 1976  // From C1 to B6.
 
 // The proofs about pitch end at the partials, so this checks that they're all that's played.
-test "a twang is the plain sum of the stalk's partials" (loads: List<Load>, hertz: Hertz) {
+test "a twang is the plain sum of the stalk's partials, in focus" (
+  loads: List<Load>,
+  hertz: Hertz,
+) {
   partials = stalk.partials(loads)
-  plain = List.filled_by(6000, at => plain_sample(partials, F64(hertz), at, 6000))
+  focused = focus.focused(partials)
+  plain = List.filled_by(6000, at => plain_sample(focused, F64(hertz), at, 6000))
   peak = plain.map(value => value.abs()).max() else panic("there are samples")
   for at, sample in twang(partials, F64(hertz), 6000) {
     expect F64(sample).is_near(29_000.0 * plain[at] / peak, 1.2)  // A sample is rounded toward 0.
