@@ -1,5 +1,5 @@
 // These tests run the real main on a simulated machine.
-import server/scenarios { CommandResult, read_file_bytes, run_command, write_file }
+import server/scenarios { CommandResult, read_file, read_file_bytes, run_command, write_file }
 import ./listener
 import ./stalk { Load }
 
@@ -337,5 +337,17 @@ test "a bare stalk plays the opening at any tempo, which then goes on" with scen
     visit = slow[2 * 8820 + slow_size..slow.size - slow_size]
     opening = quick[2 * 8820..][..2 * (4 * 4410 + 44_100)]
     expect directed == concat([quick[..2 * 8820], opening, visit, opening, visit, opening])
+  })
+}
+
+test "the sound isn't saved over the script, even one with a mistake" with scenarios {
+  (name, out) =
+    each(("evening.txt", "-o evening.txt"), ("evening.txt", "-o ./evening.txt"), ("dinner.wav", ""))
+  script = each("enter limpet\nenter crab\nexit limpet\n", "dance\n", "")
+  with_tool(() => {
+    write_file(name, script)
+    ran = run_command("--script {name} -t A2 {out}")
+    expect read_file(name) == script
+    expect ran == refusal("the output would replace the script, so choose another with -o")
   })
 }
