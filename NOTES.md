@@ -26,6 +26,7 @@ None.
 9. A tempo changes only how long notes and rests last. It never changes a pitch, a pause, or who
    sits where.
 10. Each time in the list is true of the recording.
+11. Saving the sound never replaces the script, by whatever name either is given.
 
 ## Other rules
 - Without a script, guests stay until the last has come, and then leave in the order that they came.
@@ -46,7 +47,8 @@ None.
   UTF-8 is a mistake on its line.
 - The whole script is read before the 13-hour limit is checked, so a mistake in it is named first.
   The limit goes by the recording's real length, with each playing at its own tempo.
-- The output replaces even the script, if `-o` names it.
+- `-o -` writes to standard output even if the shell has pointed that at the script, as with `>>`.
+  `-o /dev/stdout` is then one of the script's names, and is refused.
 - There's one stalk, so each note stops the one before it.
 - A tune has to begin with a note. Its last note, or the rest after it, lasts a second longer.
 - A note rings for at most 30 seconds, and the rest of its length is silence.

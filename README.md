@@ -28,9 +28,9 @@ Build it with `stet release -o out/anglerfish`. Her voice is deep, so use headph
   |-|-|-|
   | limpet, barnacle, brittle-star, sea-spider | crab, giant-isopod, iron-snail, urchin | sea-cucumber, sea-pig, hagfish, sponge |
 
-- **The output** replaces any file of that name. With `-o -` the sound goes to standard output.
-  Whenever it does, by any name, the list goes to standard error. It exits with 2 for a mistake in
-  the options or the script, and 1 if it can't read the script or can't write.
+- **The output** replaces any file of that name, except the script. With `-o -` the sound goes to
+  standard output. Whenever it does, by any name, the list goes to standard error. It exits with 2
+  for a mistake in the options or the script, and 1 if it can't read the script or can't write.
 
 ## Directing the evening
 `--script FILE` takes the place of `--guest` and `--seed`, and `-` is standard input. She opens as
@@ -69,6 +69,10 @@ script ends, those still aboard leave, earliest first.
 
 Spaces around a line, blank lines and lines that begin with `#` are ignored. The first mistake is
 named by its line, counting every line from 1, and no sound or list is written.
+
+**The sound is never saved over the script.** If the output is the ordinary file that the script is
+read from, by any name or link, or as standard input, it says so, changes no file and exits with 2.
+That comes before any mistake in the script.
 
 ## The stalk
 It's a chain of a hundred one-gram joints, which she tenses for each note (src/stalk.stet). Each
@@ -160,6 +164,7 @@ Also only tested:
   and verdicts. Its "rings 4.6 s" is how long a twang would ring if she let it, at any tempo. It's
   worked out before focusing, which keeps it to within a fifth, or a tenth of a second.
 - The sound and the list end up in separate places, and the exit code is 1 if either is lost.
+- The script is never replaced. That's tried with real links and streams, for each way to name it.
 
 Checked as it runs:
 - The recording fits in a WAV file, which holds about 13 hours.

@@ -4,4 +4,4 @@ stet 55 sha384:26ddffcae810c9e652173bd82c143449b901fbec22662ef3d37be99e9c436ea6b
 limits src/main.stet
   may edit $--out, dinner.wav
   may read $--script
-  may read /dev/stdout  // Only to see whether the output is the same file.
+  may read /dev/stdin, /dev/stdout  // Only to see whether the output is the same file.

@@ -42,9 +42,29 @@ fn guests_of(options: Options) -> List<Guest> uses nothing {
   options.guests.map(text => guest.parse(text))
 }
 
-fn plot_of(options: Options) -> Plot {
+type ScriptInTheWay {}
+
+ScriptInTheWay is Shown {
+  fn text(self) -> Text {
+    "the output would replace the script, so choose another with -o"
+  }
+}
+
+fn plot_of(options: Options, out: Path?) -> Plot {
   file = options.script else return Plot.of(guests_of(options))
-  script.parse(io.reader_or_stdin(file.path()).read_all())
+  directions = io.reader_or_stdin(file.path()).read_all()
+  if out is some(named) and would_replace(named, file.path() else "/dev/stdin") {
+    fail ScriptInTheWay {}
+  }
+
+  script.parse(directions)
+}
+
+// Only an ordinary file is replaced. A pipe, a terminal or /dev/null can be both read and written.
+fn would_replace(out: Path, source: Path) -> Bool {
+  // An output that can't be looked at is reported after the script's mistakes, and isn't saved.
+  found = io.stat(out) catch _ { return false }
+  found is some(file) and file.kind is :file and io.is_same_file(out, source)
 }
 
 // Standard output goes by many names: /dev/stdout, a link to that, or the file after a `>`.
@@ -59,7 +79,8 @@ fn main() -> u8 {
     return report(2, "{e}")
   }
 
-  story = plot_of(options) catch e {
+  path: Path? = if options.out is some(out) { out.path() } else { "dinner.wav" }
+  story = plot_of(options, path) catch e {
     return report(if e is io.Error(_) { 1 } else { 2 }, "{e}")
   }
 
@@ -67,8 +88,6 @@ fn main() -> u8 {
   if recording.length(dinner) is none {
     return report(2, "that's over 13 hours, which is more than a WAV file holds")
   }
-
-  path: Path? = if options.out is some(out) { out.path() } else { "dinner.wav" }
 
   // This has to be asked first, since a save puts a new file in the old one's place.
   sound_takes_stdout = is_stdout(path) catch e { return report(1, "{e}") }
