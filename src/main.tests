@@ -351,3 +351,18 @@ test "the sound isn't saved over the script, even one with a mistake" with scena
     expect ran == refusal("the output would replace the script, so choose another with -o")
   })
 }
+
+test "a script whose lines end in CR is followed" with scenarios {
+  with_tool(() => {
+    crab = run_command("--script - -o a.wav", input: "# evening\renter crab\r")
+    expect crab.stdout.contains("Enter crab") and crab == run_command("-g crab -o b.wav")
+    expect read_file_bytes("a.wav") == read_file_bytes("b.wav")
+
+    mixed = "enter limpet\rpause 2\r\n# He is slow.\rtempo 90\nenter crab\r\rexit limpet"
+    plain = "enter limpet\npause 2\ntempo 90\nenter crab\nexit limpet"
+    expect run_script(mixed, "-t 'A2 E3' -o a.wav") == run_script(plain, "-t 'A2 E3' -o b.wav")
+    expect read_file_bytes("a.wav") == read_file_bytes("b.wav")
+
+    expect run_script("# evening\r\nenter crab\r\rexit crab\ndance\r").stderr.contains("line 5:")
+  })
+}
