@@ -266,3 +266,41 @@ test "any script is played as a plain model plays it" (steps: List<Step>) {
     Playing { pause: scene.pause, notes: scene.notes, stalks }
   })
 }
+
+table LineEnd | text: Str {
+  lf          | "\n"
+  cr_lf       | "\r\n"
+  cr          | "\r"
+}
+
+type Line = direction(Step) | comment | blank | spaces | nonsense
+
+fn text_of(line: Line) -> Text {
+  match line {
+    :direction(step) => line_of(step)
+    :comment => "# enter crab"
+    :blank => ""
+    :spaces => " \t"
+    :nonsense => "dance"
+  }
+}
+
+// The plot is all that the recording and the list know of a script.
+test "any mix of line ends makes the same plot, or the same mistake on the same line" (
+  lines: List<(Line, LineEnd)>,
+  last: Line,
+) {
+  var mixed = "", plain = ""
+  for (line, end) in lines {
+    // An LF straight after a CR would be one line end with it, so that line gets a space.
+    if line is :blank and end is :lf and mixed.ends_with("\r") { mixed.add(" ") }
+    mixed.add(text_of(line) + end.text)
+    plain.add(text_of(line) + "\n")
+
+    said = mistake_in(plain + text_of(last))
+    expect mistake_in(mixed + text_of(last)) == said
+    if said == "no mistake" {
+      expect parse(mixed + text_of(last)) == parse(plain + text_of(last))
+    }
+  }
+}
