@@ -27,6 +27,7 @@ None.
    sits where.
 10. Each time in the list is true of the recording.
 11. Saving the sound never replaces the script, by whatever name either is given.
+12. A script makes the same recording and list, whichever line ends it has.
 
 ## Other rules
 - Without a script, guests stay until the last has come, and then leave in the order that they came.
@@ -43,8 +44,8 @@ None.
 - With only `tempo` lines between two pauses, the second pause is the mistake. With only those after
   a pause, the mistake is on the pause's line.
 - A script's tempo may have leading zeros, as in `tempo 090`.
-- A script is UTF-8, and may have CR LF line ends and a byte-order mark. A direction that isn't
-  UTF-8 is a mistake on its line.
+- A script is UTF-8, and may have a byte-order mark. A direction that isn't UTF-8 is a mistake on
+  its line.
 - The whole script is read before the 13-hour limit is checked, so a mistake in it is named first.
   The limit goes by the recording's real length, with each playing at its own tempo.
 - `-o -` writes to standard output even if the shell has pointed that at the script, as with `>>`.

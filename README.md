@@ -67,8 +67,9 @@ A name has to be aboard. It matches in any ASCII case, and a space, a hyphen and
 alike. If several match, it means the one who entered earliest, wherever it has moved since. When the
 script ends, those still aboard leave, earliest first.
 
-Spaces around a line, blank lines and lines that begin with `#` are ignored. The first mistake is
-named by its line, counting every line from 1, and no sound or list is written.
+A line ends with LF, CR LF or CR, and a script may mix them. Spaces around a line, blank lines and
+lines that begin with `#` are ignored. The first mistake is named by its line, counting every line
+from 1, and no sound or list is written.
 
 **The sound is never saved over the script.** If the output is the ordinary file that the script is
 read from, by any name or link, or as standard input, it says so, changes no file and exits with 2.
@@ -159,7 +160,7 @@ Also only tested:
 - A guest's weight, softness and seat do change the sound, and the same command makes the same file.
 - A script is followed as it's written. Drawn scripts are compared with a plain model of the rules,
   for each pause, each note's length and seats, and the line of a mistake. A script of only arrivals
-  makes the same file and list as `--guest`.
+  makes the same file and list as `--guest`, and a script's line ends make no difference.
 - The seed's choices, the rest of the header, and the rest of the guest list, such as its pictures
   and verdicts. Its "rings 4.6 s" is how long a twang would ring if she let it, at any tempo. It's
   worked out before focusing, which keeps it to within a fifth, or a tenth of a second.

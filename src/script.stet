@@ -46,11 +46,15 @@ type Director {
 }
 
 const byte_order_mark = "\u{feff}"
+const line_ends = ascii_set("\r\n")
 
 // Fails with the first mistake.
 pub fn parse(script: [u8]) -> Plot uses nothing {
   var director = Director { plot: Plot.new() }
-  for at, written in (script.strip_prefix(byte_order_mark) else script).lines() {
+
+  // A line ends with CR LF, or with either alone.
+  text = (script.strip_prefix(byte_order_mark) else script).replace("\r\n", "\n")
+  for at, written in text.split_in(line_ends) {
     line = written.trim()
     if line.is_empty() or line.starts_with("#") { continue }
     director.follow(line, at + 1) catch e {
