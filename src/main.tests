@@ -366,3 +366,30 @@ test "a script whose lines end in CR is followed" with scenarios {
     expect run_script("# evening\r\nenter crab\r\rexit crab\ndance\r").stderr.contains("line 5:")
   })
 }
+
+const thud_lists: [u8] = embed "../test/thud_lists.txt"
+
+test "a thud that's put in focus keeps its verdict and its ring in the list" with scenarios {
+  with_tool(() => {
+    crab = run_command("-t A2 -g crab@13,weight=334,softness=48 -g sea-cucumber@8,weight=188")
+    pig = run_command("-t A3 -g sea-pig@26 -g sea-cucumber@9")
+    expect crab.exit_code == 0 and pig.exit_code == 0
+    expect crab.stdout + pig.stdout == thud_lists.utf8_lossy()
+  })
+}
+
+const line_end_lists: [u8] = embed "../test/line_end_lists.txt"
+
+test "scripts are listed in full, with line ends of LF, of CR and of all three kinds"
+    with scenarios {
+  with_tool(() => {
+    lf = run_script("enter limpet\nenter crab\nexit limpet\n", "-t A2")
+    cr = run_command("--script -", input: "# evening\renter crab\r")
+    mixed = run_script(
+      "enter limpet\rpause 2\r\n# He is slow.\rtempo 90\nenter crab\r\rexit limpet",
+      "-t 'A2 E3'",
+    )
+    expect lf.exit_code == 0 and cr.exit_code == 0 and mixed.exit_code == 0
+    expect lf.stdout + cr.stdout + mixed.stdout == line_end_lists.utf8_lossy()
+  })
+}
