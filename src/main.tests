@@ -393,3 +393,62 @@ test "scripts are listed in full, with line ends of LF, of CR and of all three k
     expect lf.stdout + cr.stdout + mixed.stdout == line_end_lists.utf8_lossy()
   })
 }
+
+const expected_lists = embed "../test/lists/"
+
+// A run that succeeds, and prints test/lists/NAME.txt.
+fn listing(name: Str) -> CommandResult {
+  (_, page) = expected_lists.first_where(((file, _)) => file == "{name}.txt")
+    else panic("there's no such list")
+  CommandResult { stdout: page.utf8_lossy() }
+}
+
+test "a seed's guests are listed" with scenarios {
+  with_tool(() => { expect run_command("--seed 7") == listing("seed_7") })
+}
+
+test "a clang, a plunk and a stranger are listed" with scenarios {
+  guests = "-g crab@2 -g 'Aunt Maud@40,weight=12,softness=60' -g Brittle_Star@100,weight=19"
+  with_tool(() => {
+    expect run_command("-t 'Bb2 . - C#3 -' --tempo 97 {guests}") == listing("clang_and_plunk")
+  })
+}
+
+test "a heap of jelly is listed as a thud that rings longer as it deepens" with scenarios {
+  with_tool(() => {
+    expect run_command("-t A2" + " -g sea-cucumber@100,weight=500".repeat(4))
+      == listing("heap_of_jelly")
+  })
+}
+
+test "the list's times stay in line past ten minutes" with scenarios {
+  moves = "pause 60\nmove urchin@5\npause 59.99\nmove\turchin@45\n".repeat(5)
+  with_tool(() => {
+    expect run_script("\u{feff}tempo\t090\nenter urchin\n{moves}", "-t A2")
+      == listing("ten_minutes")
+  })
+}
+
+// Each command has two things wrong with it.
+test "only the first failure is reported, in a fixed order" with scenarios {
+  too_long = "--tempo 20 -t 'A2{" -".repeat(17_000)}'"
+  (arguments, exit_code, first) = each(
+    ("--tempo 0 -t H2", 2, "--tempo"),
+    ("-t H2 -g crob", 2, "'H2'"),
+    ("-t H2 --script missing.txt", 2, "'H2'"),
+    ("-t 'A2 H2' --script evening.txt -o evening.txt", 2, "'H2'"),
+    ("-g crob@5,weight=3 {too_long}", 2, "'crob'"),
+    ("--script missing.txt -o missing.txt", 1, "missing.txt"),
+    ("--script evening.txt -o evening.txt", 2, "would replace the script"),
+    ("--script evening.txt {too_long}", 2, "line 1:"),
+    ("{too_long} -o nowhere/a.wav", 2, "13 hours"),
+  )
+  with_tool(() => {
+    write_file("evening.txt", "dance\n")
+    ran = run_command(arguments)
+    expect ran.exit_code == exit_code and ran.stdout == ""
+    expect ran.stderr.contains(first) and ran.stderr.lines().size == 1
+    expect read_file("evening.txt") == "dance\n"
+    expect read_file_bytes("dinner.wav") is none and read_file_bytes("missing.txt") is none
+  })
+}
