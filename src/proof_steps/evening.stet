@@ -1,4 +1,5 @@
-// The steps that follow an evening with no script from its first scene to its last.
+// The steps that follow an evening with no script from its first scene to its last, and one that
+// compares two evenings.
 part of evening
 
 spec fn are_usual(cues: [Cue], guests: [Guest]) -> Bool {
@@ -58,4 +59,12 @@ proof fn usual_scene(dinner: Evening, guests: [Guest], at: Size) {
 
   usual_places(dinner.plot.cues, guests, at)
   usual_loads(dinner.scene(at).places, guests, min(at, guests.size), max(at - guests.size, 0))
+}
+
+proof fn places_ignore_tempos(one: [Cue], other: [Cue], count: Size) {
+  require differ_only_in_tempo(one, other), count <= one.size
+
+  claim plot.places_of(one[..count]) == plot.places_of(other[..count])
+
+  if count > 0 { places_ignore_tempos(one, other, count - 1) }
 }
