@@ -3,7 +3,7 @@
 // The stalk is a chain of weights joined by equal springs, fixed at the root and free at the tip.
 // A list of weights runs from the tip to the root. The work is done in whole numbers, so that
 // rounding can't make a heavier stalk ring even a hair higher than a lighter one.
-part resonance_proof
+part promises/resonance, proof_steps/resonance
 
 // The fixed-point 1. A mode's *rate* is its angular frequency squared, in these units, when each
 // spring's stiffness is 1.

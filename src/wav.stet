@@ -1,4 +1,5 @@
 // The bytes of a WAV file with one channel of 16-bit samples.
+part promises/wav, proof_steps/wav
 
 // The file's sizes are 32 bits, and the larger one counts 36 bytes of the header.
 pub const max_samples = ((1 << 32) - 1 - 36) / 2
@@ -23,37 +24,6 @@ pub fn header(sample_rate: u16, sample_count: SampleCount) -> List<u8> {
   bytes.extend("data")
   bytes.put_le32(u32(2 * sample_count))
   bytes
-}
-
-pub spec fn bytes_of(samples: [i16]) -> [u8] {
-  opaque
-
-  claim result.size == 2 * samples.size
-
-  range_list(0, 2 * samples.size).map(at => byte_of(samples[at / 2], at % 2 == 1))
-}
-
-spec fn byte_of(sample: Int, is_high: Bool) -> u8 {
-  u8((if is_high { sample.floor_div(256) } else { sample }).floor_mod(256))
-}
-
-pub proof fn bytes_join(first: [i16], second: [i16]) {
-  claim bytes_of(first + second) == bytes_of(first) + bytes_of(second)
-}
-
-// What a player reads at a position: two bytes, the low one first, in two's complement.
-pub spec fn sample_at(bytes: [u8], at: Int) -> Int {
-  require 0 <= at, 2 * at + 1 < bytes.size
-
-  high = Int(bytes[2 * at + 1])
-  Int(bytes[2 * at]) + 256 * if high < 128 { high } else { high - 256 }
-}
-
-// No sample wraps around on its way into the file.
-pub proof fn samples_read_back(samples: [i16], at: Int) {
-  require 0 <= at < samples.size
-
-  claim sample_at(bytes_of(samples), at) == samples[at]
 }
 
 pub fn encode(samples: [i16]) -> List<u8> {
