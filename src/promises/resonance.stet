@@ -2,7 +2,7 @@
 part of resonance
 
 // No mode of a heavier chain is above the same mode of a lighter one, or above any later mode.
-pub proof fn heavier_is_never_higher(light: [Int], heavy: [Int], mode: Size, later: Size) {
+pub proof fn heavier_chain_rings_no_higher(light: [Int], heavy: [Int], mode: Size, later: Size) {
   require is_no_lighter(heavy, light), mode <= later
 
   claim solved_rate(heavy, mode) <= solved_rate(light, later)

@@ -2,7 +2,7 @@
 part of stalk
 
 // No mode of a heavier stalk is above the same mode of a lighter one, or above any later mode.
-proof fn heavier_is_never_higher(
+proof fn pitches_keep_their_order(
   light_plane: Plane,
   light: [Load],
   heavy_plane: Plane,
@@ -17,7 +17,7 @@ proof fn heavier_is_never_higher(
 
   light_chain = chain_of(light_plane, light)
   heavy_chain = chain_of(heavy_plane, heavy)
-  resonance.heavier_is_never_higher(light_chain, heavy_chain, mode, later)
+  resonance.heavier_chain_rings_no_higher(light_chain, heavy_chain, mode, later)
   resonance.sturdy_chain_rings_low(light_chain, later)
   prove chain_of(light_plane, []) == chain_of(heavy_plane, [])
   rounding_keeps_order(
@@ -39,13 +39,13 @@ proof fn the_nod_is_lowest(loads: [Load]) {
   claim every pitch in sounded_pitches(loads) { pitch_of(:nod, loads, 0) <= pitch }
 
   prove every mode in 0..mode_count { pitch_of(:nod, loads, 0) <= pitch_of(:nod, loads, mode) } by {
-    heavier_is_never_higher(:nod, loads, :nod, loads, 0, mode)
+    pitches_keep_their_order(:nod, loads, :nod, loads, 0, mode)
   }
 
   prove every mode in 0..mode_count {
     pitch_of(:nod, loads, 0) <= pitch_of(:sway, loads, mode)
   } by {
-    heavier_is_never_higher(:sway, loads, :nod, loads, 0, mode)
+    pitches_keep_their_order(:sway, loads, :nod, loads, 0, mode)
   }
 }
 
@@ -57,13 +57,13 @@ proof fn no_sounded_pitch_rises(before: [Load], after: [Load]) {
   prove every mode in 0..mode_count {
     pitch_of(:nod, after, mode) <= pitch_of(:nod, before, mode)
   } by {
-    heavier_is_never_higher(:nod, before, :nod, after, mode, mode)
+    pitches_keep_their_order(:nod, before, :nod, after, mode, mode)
   }
 
   prove every mode in 0..mode_count {
     pitch_of(:sway, after, mode) <= pitch_of(:sway, before, mode)
   } by {
-    heavier_is_never_higher(:sway, before, :sway, after, mode, mode)
+    pitches_keep_their_order(:sway, before, :sway, after, mode, mode)
   }
 }
 
