@@ -1,10 +1,6 @@
-import ./guest
+import ./fixtures { partials_with }
 import ./stalk { Load }
 import ./timbre
-
-fn partials_with(guests: Str) -> List<Partial> {
-  stalk.partials(guests.words().list().map(text => guest.parse(text).load))
-}
 
 test "the bare stalk, sour notes and gongs are left as they are" {
   partials = partials_with(

@@ -1,10 +1,9 @@
+import ./fixtures { UpToFourLoads }
 import ./script
 import ./tune
 
-type FewLoads = List<Load> where it.size <= 4
-
 // The proof says that each guest is listed, but not how often, or in what order.
-test "each guest enters once and exits once, in the order that they came" (loads: FewLoads) {
+test "each guest enters once and exits once, in the order that they came" (loads: UpToFourLoads) {
   guests = List.filled_by(loads.size, at => Guest { name: "no{at}", excuse: "no", load: loads[at] })
   page = text(Evening(plot.Plot.of(guests), tune.parse("A2", 60)))
   var moves = List<Text>()

@@ -1,7 +1,7 @@
 // These tests run the real main on a simulated machine.
 import server/scenarios { CommandResult, read_file, read_file_bytes, run_command, write_file }
+import ./fixtures { OneToFourLoads }
 import ./listener
-import ./stalk { Load }
 
 fn with_tool(scene: fn()) { scenarios.run(main, autostart: false, scene) }
 
@@ -59,10 +59,8 @@ test "when all have left, the opening returns exactly" with scenarios {
   })
 }
 
-type FewLoads = List<Load> where 1 <= it.size <= 4
-
 // The proof stops at the function that writes the file, so this goes through the whole command.
-test "whoever came, the saved file ends with the opening" (loads: FewLoads) with scenarios {
+test "whoever came, the saved file ends with the opening" (loads: OneToFourLoads) with scenarios {
   guests = loads.map(load => "-g Maud@{load.seat},weight={load.grams},softness={load.softness}")
   with_tool(() => {
     file = recording_of("--tune A2 --tempo 1000 {guests.join(" ")}")
@@ -188,7 +186,7 @@ test "with no directions, she plays the opening alone" with scenarios {
   })
 }
 
-test "a script of arrivals is the same as those guests by --guest" (loads: FewLoads)
+test "a script of arrivals is the same as those guests by --guest" (loads: OneToFourLoads)
     with scenarios {
   guests = loads.map(load => "Maud@{load.seat},weight={load.grams},softness={load.softness}")
   with_tool(() => {

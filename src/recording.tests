@@ -1,13 +1,13 @@
+import ./fixtures { UpToThreeLoads }
 import ./guest { Guest }
 import ./plot { Plot }
 import ./script
 
 type Brief = Int where 0 <= it <= 300
-type Key = Int where 24 <= it <= 95
-type FewLoads = List<Load> where it.size <= 3
-type FewNotes = List<(Key, Brief, Brief)> where 1 <= it.size <= 3
+type AnyKey = Int where 24 <= it <= 95  // From C1 to B6.
+type FewNotes = List<(AnyKey, Brief, Brief)> where 1 <= it.size <= 3
 type FewBeats = u32 where it <= 2
-type ShortScore = List<(Key, FewBeats, FewBeats)> where 1 <= it.size <= 3
+type ShortScore = List<(AnyKey, FewBeats, FewBeats)> where 1 <= it.size <= 3
 
 fn file_of(dinner: Evening) -> List<u8> {
   var file = List<u8>()
@@ -34,7 +34,7 @@ fn plain_samples(scene: Scene) -> List<i16> {
 
 // The proofs see only what goes through `put`. This sees all that `add` is given.
 test "the file is the header, and then each scene's pause and notes" (
-  loads: FewLoads,
+  loads: UpToThreeLoads,
   notes: ShortScore,
 ) {
   score = notes.map(((key, holds, rests)) => tune.WrittenNote { key, beats: 1 + holds, rests })
@@ -49,7 +49,10 @@ test "the file is the header, and then each scene's pause and notes" (
   expect file_of(dinner) == wav.header(44_100, samples.size) + wav.encode(samples)
 }
 
-test "a scene is its pause and notes, however brief they are" (loads: FewLoads, notes: FewNotes) {
+test "a scene is its pause and notes, however brief they are" (
+  loads: UpToThreeLoads,
+  notes: FewNotes,
+) {
   scene = Scene {
     event: :opening,
     pause: 8820,

@@ -1,5 +1,6 @@
+import ./fixtures { Pile, hard, jelly, loads_of }
+
 fn lowest(loads: [Load]) -> Partial { partials(loads)[0] }
-fn hard(grams: Grams, seat: Seat) -> Load { Load { grams, softness: 0, seat } }
 
 test "the bare stalk rings in odd harmonics, a little stretched, and doesn't beat" {
   bare = partials([])
@@ -17,13 +18,13 @@ test "the same weight flattens the pitch more at each seat nearer the tip" {
 
 test "a hard weight prolongs the ring, and a soft one cuts it short at the same pitch" {
   shell = lowest([hard(50, 80)])
-  jelly = lowest([Load { grams: 50, softness: 100, seat: 80 }])
-  expect shell.decay < lowest([]).decay < jelly.decay
-  expect shell.pitch == jelly.pitch
+  soft = lowest([jelly(50, 80)])
+  expect shell.decay < lowest([]).decay < soft.decay
+  expect shell.pitch == soft.pitch
 }
 
 test "a sea cucumber at seat 59 drags A2 down to 69 and 75 Hz, and soaks it up" {
-  heard = partials([Load { grams: 120, softness: 100, seat: 59 }])
+  heard = partials([jelly(120, 59)])
   expect (110.0 * heard[0].pitch).is_near(68.92, 0.01) and heard[0].decay.is_near(64.59, 0.01)
   expect (110.0 * heard[1].pitch).is_near(75.04, 0.01) and heard[1].decay.is_near(58.35, 0.01)
 }
@@ -123,15 +124,8 @@ test "no overtone outlasts the note" (loads: List<Load>) {
   }
 }
 
-// Many of one guest. No WAV file has room for 20,000 guests, so that's more than can be asked for.
-data Pile { load: Load, count: PileSize }
-
-type PileSize = Int where 1 <= it <= 20_000
-type Piles = List<Pile> where it.size <= 4
-
-fn loads_of(piles: [Pile]) -> List<Load> {
-  piles.flat_map(pile => List.filled(pile.count, pile.load))
-}
+// No WAV file has room for 20,000 guests, so that's more than can be asked for.
+type HugePiles = List<Pile<20_000>> where it.size <= 4
 
 // The proof about overtones starts from a Voice's ranges, and a stalk outside them would panic.
 fn expect_well_in_range(loads: [Load]) {
@@ -142,24 +136,20 @@ fn expect_well_in_range(loads: [Load]) {
   }
 }
 
-test "any piles leave the modes well inside the ranges that are checked" (piles: Piles) {
+test "any piles leave the modes well inside the ranges that are checked" (piles: HugePiles) {
   expect_well_in_range(loads_of(piles))
 }
 
 test "so do the greatest piles, and those that resonate with each other" {
-  by_root = Pile { load: hard(500, each(1, 2, 75)), count: each(100, 20_000) }
-  by_tip = Pile {
-    load: Load { grams: 500, softness: each(0, 100), seat: 100 },
-    count: each(1, 200, 20_000),
-  }
-
-  expect_well_in_range(loads_of([by_root, by_tip]))
+  by_root = List.filled(each(100, 20_000), hard(500, each(1, 2, 75)))
+  by_tip = List.filled(each(1, 200, 20_000), each(hard(500, 100), jelly(500, 100)))
+  expect_well_in_range(by_root + by_tip)
 }
 
 test "so does a pile on every seat" {
   count = each(1, 200)
   step = each(1, 2, 7)
-  piles = List.filled_by(100 / step, at => Pile { load: hard(500, 100 - at * step), count })
+  piles = List.filled_by(100 / step, at => Pile<200> { count, load: hard(500, 100 - at * step) })
   expect_well_in_range(loads_of(piles))
 }
 
@@ -186,7 +176,7 @@ test "so is the note's higher half, which keeps its pitch and its ring" {
 }
 
 // The proofs let the note's higher half off the overtones' limits, since it's so near the lower.
-test "the note's pair are within two and a half semitones" (piles: Piles) {
+test "the note's pair are within two and a half semitones" (piles: HugePiles) {
   [nod, sway] = Plane.all.map(plane => partials_in(plane, loads_of(piles), 1)[0].pitch)
     else panic("there are two planes")
   expect nod <= sway <= nod * (2.5 / 12.0).exp2()

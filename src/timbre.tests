@@ -1,8 +1,7 @@
+import ./fixtures { partials_with }
 import ./guest
 
-fn heard(guests: Str) -> Timbre {
-  of(stalk.partials(guests.words().list().map(text => guest.parse(text).load)))
-}
+fn heard(guests: Str) -> Timbre { of(partials_with(guests)) }
 
 test "the bare stalk is lovely" {
   expect heard("").verdict == :lovely and heard("").cents_flat == 0.0

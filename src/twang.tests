@@ -1,7 +1,7 @@
+import ./fixtures { OneToFourLoads, Pile, hard, jelly, loads_of }
 import ./listener { strength_of }
-import ./stalk { Grams, Load, Seat, Softness }
+import ./stalk { Load }
 
-fn hard(grams: Grams, seat: Seat) -> Load { Load { grams, softness: 0, seat } }
 fn pure(pitch: F64, decay: F64 = 0.0) -> Partial { Partial { pitch, level: 1.0, decay } }
 fn loudest(samples: [i16]) -> Int { samples.map(sample => Int(sample).abs()).max() else 0 }
 
@@ -135,12 +135,10 @@ test "an overtone doesn't take over in the long dip of a slow beat" {
   expect_note_is_strongest([hard(each(70, 160), each(1..=8))])
 }
 
-type PileSize = Int where 1 <= it <= 400
-type Piles = List<(Load, PileSize)> where it.size <= 3
+type Piles = List<Pile<400>> where it.size <= 3
 
-// Drawn loads seldom share a seat, and so never get as heavy as a crowd can.
 test "nor do piles of guests make an overtone stronger than the note" (piles: Piles) {
-  expect_note_is_strongest(piles.flat_map(((load, count)) => List.filled(count, load)))
+  expect_note_is_strongest(loads_of(piles))
 }
 
 test "nor does a pile by the root that resonates with a guest at the tip" {
@@ -149,18 +147,22 @@ test "nor does a pile by the root that resonates with a guest at the tip" {
   )
 }
 
-// The strongest tone in two seconds of A2, heard as a whole, to a quarter of a hertz. It listens
-// from 70 to 120 Hz, which is where the note lies when the guests are by the root.
-fn strongest_hertz(loads: [Load]) -> F64 {
-  wave = twang(stalk.partials(loads), 110.0, 2 * sample_rate).map(sample => F64(sample))
-  tones = List.filled_by(200, at => 70.0 + F64(at) / 4.0)
-  tones.max_by(tone => strength_of(wave, tone)) else panic("there are tones")
+type KeyFromA2 = Int where 45 <= it <= 95         // From A2 to B6.
+type Ring = Int where 14_700 <= it <= 4 * 14_700  // From a third of a second.
+
+fn hertz_of(key: KeyFromA2) -> F64 { 110.0 * (F64(key - 45) / 12.0).exp2() }
+fn sharpened(hertz: F64, cents: F64) -> F64 { hertz * (cents / 1200.0).exp2() }
+
+fn heard_hertz(loads: [Load], key: KeyFromA2, ring: Size) -> F64 {
+  listener.strongest_hertz(twang(stalk.partials(loads), hertz_of(key), ring))
 }
+
+const a2: KeyFromA2 = 45
+const two_seconds = 2 * sample_rate
 
 test "a sea cucumber that joins a heap by the root doesn't lift the tune" {
   heap = List.filled(6, hard(500, 2))
-  cucumber = Load { grams: 120, softness: 100, seat: 2 }
-  expect strongest_hertz(heap + [cucumber]) <= strongest_hertz(heap)
+  expect heard_hertz(heap + [jelly(120, 2)], a2, two_seconds) <= heard_hertz(heap, a2, two_seconds)
 }
 
 // A heap resonates with the note when its grams times its seat come to a few thousand, which drawn
@@ -169,20 +171,10 @@ test "nor does any guest that joins a heap which resonates with the note" {
   seat = each(1, 2, 4)
   heap = List.filled(each(8, 12, 16) / seat, hard(500, seat))
   newcomer = Load { grams: each(20, 120), softness: each(0, 100), seat }
-  expect strongest_hertz(heap + [newcomer]) <= strongest_hertz(heap)
+  expect heard_hertz(heap + [newcomer], a2, two_seconds) <= heard_hertz(heap, a2, two_seconds)
 }
 
-type Key = Int where 45 <= it <= 95               // From A2 to B6.
-type Ring = Int where 14_700 <= it <= 4 * 14_700  // From a third of a second.
-
-fn hertz_of(key: Key) -> F64 { 110.0 * (F64(key - 45) / 12.0).exp2() }
-fn sharpened(hertz: F64, cents: F64) -> F64 { hertz * (cents / 1200.0).exp2() }
-
-fn heard_hertz(loads: [Load], key: Key, ring: Size) -> F64 {
-  listener.strongest_hertz(twang(stalk.partials(loads), hertz_of(key), ring))
-}
-
-fn expect_no_lift(take aboard: List<Load>, arrivals: [Load], key: Key, ring: Size = 14_700) {
+fn expect_no_lift(take aboard: List<Load>, arrivals: [Load], key: KeyFromA2, ring: Size = 14_700) {
   var before = heard_hertz(aboard, key, ring)
   for newcomer in arrivals {
     aboard.push(newcomer)
@@ -192,23 +184,21 @@ fn expect_no_lift(take aboard: List<Load>, arrivals: [Load], key: Key, ring: Siz
   }
 }
 
-type Arrivals = List<Load> where 1 <= it.size <= 4
-
 test "whoever is aboard, no arrival lifts a whole twang's strongest tone" (
   piles: Piles,
-  arrivals: Arrivals,
-  key: Key,
+  arrivals: OneToFourLoads,
+  key: KeyFromA2,
   ring: Ring,
 ) {
   set_time_limit(120s)
-  expect_no_lift(piles.flat_map(((load, count)) => List.filled(count, load)), arrivals, key, ring)
+  expect_no_lift(loads_of(piles), arrivals, key, ring)
 }
 
 // The strongest tone jumps at a tipping point, which one drawn arrival seldom crosses. A queue of
 // them goes all the way from a ring to a thud.
 test "nor does any of a queue of soft guests" {
   set_time_limit(120s)
-  queue = List.filled(12, Load { grams: each(5, 40), softness: 100, seat: each(4, 12, 25) })
+  queue = List.filled(12, jelly(each(5, 40), each(4, 12, 25)))
   expect_no_lift([hard(each(1, 20), 100)], queue, each(45, 69, 95))
 }
 
@@ -216,43 +206,52 @@ test "nor does any of a queue of soft guests" {
 // sharp start alone can be worth half a semitone.
 test "a note that can be heard has its strongest tone at its lowest partial" (
   piles: Piles,
-  loads: Arrivals,
-  key: Key,
+  loads: OneToFourLoads,
+  key: KeyFromA2,
   ring: Ring,
 ) {
   set_time_limit(120s)
-  aboard = piles.flat_map(((load, count)) => List.filled(count, load)) + loads
+  aboard = loads_of(piles) + loads
   lowest = stalk.partials(aboard)[0].pitch * hertz_of(key)
   if lowest >= 20.0 {
     expect sharpened(lowest, -50.0) <= heard_hertz(aboard, key, ring) <= sharpened(lowest, 70.0)
   }
 }
 
-fn pile(count: Size, grams: Grams, softness: Softness, seat: Seat) -> List<Load> {
-  List.filled(count, Load { grams, softness, seat })
-}
-
 // A search for the worst arrivals found these, each of which is a tipping point of another kind.
 test "a high note's sharp start doesn't tip it over to its higher half" {
-  expect_no_lift(pile(1, 14, 50, 100), pile(12, 3, 100, 15), 92)
+  expect_no_lift([Load { grams: 14, softness: 50, seat: 100 }], List.filled(12, jelly(3, 15)), 92)
 }
 
 test "a short, deep note doesn't tip over to an overtone that's close above it" {
-  expect_no_lift(pile(100, 500, 0, 4) + pile(2, 499, 0, 100), pile(1, 456, 0, 73), 45)
+  expect_no_lift(
+    List.filled(100, hard(500, 4)) + List.filled(2, hard(499, 100)),
+    [hard(456, 73)],
+    a2,
+  )
 }
 
 test "an overtone that comes close doesn't drag a deep thud up" {
-  expect_no_lift(pile(19, 500, 100, 3) + pile(19, 464, 100, 2), pile(1, 131, 100, 78), 45)
+  expect_no_lift(
+    List.filled(19, jelly(500, 3)) + List.filled(19, jelly(464, 2)),
+    [jelly(131, 78)],
+    a2,
+  )
 }
 
 test "a soft guest doesn't lift a deep gong by blurring its two halves together" {
-  expect_no_lift(pile(40, 500, 0, 100) + pile(2, 482, 0, 35), pile(1, 463, 100, 94), 45, 39_340)
+  expect_no_lift(
+    List.filled(40, hard(500, 100)) + List.filled(2, hard(482, 35)),
+    [jelly(463, 94)],
+    a2,
+    39_340,
+  )
 }
 
 test "a hard guest doesn't lift a heap of jelly by letting it swing" {
-  expect_no_lift(pile(26, 500, 100, 91), pile(4, 500, 0, 100), 45)
+  expect_no_lift(List.filled(26, jelly(500, 91)), List.filled(4, hard(500, 100)), a2)
 }
 
 test "no weight drags a note so low that its strongest tone flickers between 0 Hz and a swing" {
-  expect_no_lift(pile(1164, 500, 0, 100), pile(20, 500, 0, 55), 45)
+  expect_no_lift(List.filled(1164, hard(500, 100)), List.filled(20, hard(500, 55)), a2)
 }
