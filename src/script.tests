@@ -76,7 +76,7 @@ test "a pause is any number of hundredths from 0.1 to 60 seconds" {
     == [4410, 66_150, 2_646_000, 2_646_000]
 }
 
-test "any other pause is a mistake" {
+test "a pause that's out of range or oddly written is a mistake" {
   seconds = each("", "0", "61", ".5", "2.", "+2", "1.-5", "1.250", "1e1", "1.2.", "9".repeat(30))
   expect mistake_in("pause {seconds}\nenter crab")
     == "line 1: a pause is from 0.1 to 60 seconds, written like 2, 0.5 or 1.25"
@@ -104,7 +104,7 @@ test "a tempo is any whole number from 20 to 1000" {
   }
 }
 
-test "any other tempo is a mistake, even if another replaces it" {
+test "a tempo that's out of range or oddly written is a mistake, even if another replaces it" {
   number =
     each("", "19", "1001", "+90", "-90", "90.5", "9_0", "1e2", "90 90", "９０", "9".repeat(30))
   expect mistake_in("{each("enter crab", "pause 1")}\ntempo {number}\ntempo 90")

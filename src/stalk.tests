@@ -111,7 +111,7 @@ test "a guest that resonates by the root doesn't shout down the note" {
 
 // Drawn loads seldom share a seat, and it takes a heap by the root to resonate with the note
 // itself.
-test "nor does a heap on one seat make a higher partial the loudest" {
+test "a heap on one seat doesn't make a higher partial the loudest" {
   expect lowest_is_loudest(List.filled(each(1..=30), hard(500, each(1..=4))))
 }
 
@@ -140,13 +140,13 @@ test "any piles leave the modes well inside the ranges that are checked" (piles:
   expect_well_in_range(loads_of(piles))
 }
 
-test "so do the greatest piles, and those that resonate with each other" {
+test "the greatest piles, and those that resonate, leave the modes well inside their ranges" {
   by_root = List.filled(each(100, 20_000), hard(500, each(1, 2, 75)))
   by_tip = List.filled(each(1, 200, 20_000), each(hard(500, 100), jelly(500, 100)))
   expect_well_in_range(by_root + by_tip)
 }
 
-test "so does a pile on every seat" {
+test "a pile on every seat leaves the modes well inside their ranges" {
   count = each(1, 200)
   step = each(1, 2, 7)
   piles = List.filled_by(100 / step, at => Pile<200> { count, load: hard(500, 100 - at * step) })
@@ -168,7 +168,7 @@ test "an overtone is turned down only as far as it has to be" {
     ]
 }
 
-test "so is the note's higher half, which keeps its pitch and its ring" {
+test "the note's higher half is turned down only as far as it has to be, and keeps its ring" {
   lowest = Partial { pitch: 1.0, level: 1.0, decay: 4.0 }
   (level, decay, kept) = each((0.7, 4.0, 0.7), (1.5, 5.0, 0.8), (0.7, 2.0, 0.4))
   expect kept_weaker(lowest, Partial { pitch: 1.1, level, decay })

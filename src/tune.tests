@@ -22,7 +22,7 @@ test "a tune begins with a note" {
   expect parse(each("", "  ", "- A2", ". A2"), 60) fails :no_first_note
 }
 
-test "any other word is refused" {
+test "a word that isn't a note, a hold or a rest is refused" {
   word = each("H2", "A", "2", "A22", "A#", "A##2", "Cb1", "B#6", "A0", "C7", "é2", "--")
   expect parse("A2 {word}", 60) fails :not_a_note(_)
 }

@@ -123,7 +123,7 @@ test "whoever is aboard, no overtone in the samples is stronger than the note" (
   expect_note_is_strongest(loads)
 }
 
-test "nor does any one guest, at any seat, make an overtone stronger than the note" (load: Load) {
+test "no one guest, at any seat, makes an overtone stronger than the note" (load: Load) {
   expect_note_is_strongest([load])
 }
 
@@ -137,11 +137,11 @@ test "an overtone doesn't take over in the long dip of a slow beat" {
 
 type Piles = List<Pile<400>> where it.size <= 3
 
-test "nor do piles of guests make an overtone stronger than the note" (piles: Piles) {
+test "piles of guests don't make an overtone stronger than the note" (piles: Piles) {
   expect_note_is_strongest(loads_of(piles))
 }
 
-test "nor does a pile by the root that resonates with a guest at the tip" {
+test "a pile by the root that resonates with a guest at the tip doesn't drown the note" {
   expect_note_is_strongest(
     List.filled(each(20, 60, 80, 100, 120, 160), hard(500, 1)) + [hard(each(100, 500), 100)]
   )
@@ -167,7 +167,7 @@ test "a sea cucumber that joins a heap by the root doesn't lift the tune" {
 
 // A heap resonates with the note when its grams times its seat come to a few thousand, which drawn
 // loads all but never do.
-test "nor does any guest that joins a heap which resonates with the note" {
+test "a guest that joins a heap which resonates with the note doesn't lift the tune" {
   seat = each(1, 2, 4)
   heap = List.filled(each(8, 12, 16) / seat, hard(500, seat))
   newcomer = Load { grams: each(20, 120), softness: each(0, 100), seat }
@@ -196,14 +196,14 @@ test "whoever is aboard, no arrival lifts a whole twang's strongest tone" (
 
 // The strongest tone jumps at a tipping point, which one drawn arrival seldom crosses. A queue of
 // them goes all the way from a ring to a thud.
-test "nor does any of a queue of soft guests" {
+test "no guest in a queue of soft ones lifts a whole twang's strongest tone" {
   set_time_limit(120s)
   queue = List.filled(12, jelly(each(5, 40), each(4, 12, 25)))
   expect_no_lift([hard(each(1, 20), 100)], queue, each(45, 69, 95))
 }
 
-// Nor can it jump far, if it never strays from the lowest partial, which is proved not to rise. The
-// sharp start alone can be worth half a semitone.
+// The strongest tone can't jump far if it never strays from the lowest partial, which is proved not
+// to rise. The sharp start alone can be worth half a semitone.
 test "a note that can be heard has its strongest tone at its lowest partial" (
   piles: Piles,
   loads: OneToFourLoads,
