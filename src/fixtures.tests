@@ -1,13 +1,14 @@
 // The loads that the tests put on the stalk, whether they're written out or drawn.
 import ./guest
 import ./stalk { Grams, Load, Partial, Seat }
+import ./voicing
 
 pub fn hard(grams: Grams, seat: Seat) -> Load { Load { grams, softness: 0, seat } }
 pub fn jelly(grams: Grams, seat: Seat) -> Load { Load { grams, softness: 100, seat } }
 
 // The guests are written as for --guest, with spaces between them.
 pub fn partials_with(guests: Str) -> List<Partial> {
-  stalk.partials(guests.words().list().map(text => guest.parse(text).load))
+  voicing.partials(guests.words().list().map(text => guest.parse(text).load))
 }
 
 pub type UpToThreeLoads = List<Load> where it.size <= 3

@@ -1,6 +1,7 @@
 import ./fixtures { partials_with }
 import ./stalk { Load }
 import ./timbre
+import ./voicing
 
 test "the bare stalk, sour notes and gongs are left as they are" {
   partials = partials_with(
@@ -26,7 +27,7 @@ test "an overtone close to a deep thud is turned down, but not silenced, and kee
 
 // The guest list goes by the stalk's own partials.
 test "a twang still rings about as long as the list says" (loads: List<Load>) {
-  partials = stalk.partials(loads)
+  partials = voicing.partials(loads)
   listed = timbre.of(partials).ring_seconds
   expect timbre.of(focused(partials)).ring_seconds.is_near(listed, max(0.1, 0.2 * listed))
 }

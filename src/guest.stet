@@ -2,6 +2,7 @@
 import random
 import ./stalk { Grams, Load, Seat, Softness }
 import ./timbre { Verdict }
+import ./voicing
 
 pub data Guest { name: Text, excuse: Text, load: Load }
 
@@ -50,12 +51,12 @@ pub fn invite(seed: Int) -> List<Guest> {
 // can be heard to. If the others have left it no such seat, it takes its usual one.
 fn seated(species: Species, aboard: [Load], edit rng: random.Rng) -> Load {
   usual = Load { ..species.guest().load, grams: species.grams * (75 + rng.below(51)) / 100 }
-  before = timbre.of(stalk.partials(aboard))
+  before = timbre.of(voicing.partials(aboard))
   var seats = List.filled_by(stalk.joint_count, at => at + 1)
   rng.shuffle(edit seats)
   for seat in seats {
     load = Load { ..usual, seat }
-    after = timbre.of(stalk.partials(aboard + [load]))
+    after = timbre.of(voicing.partials(aboard + [load]))
     if after.verdict == species.effect and after.cents_flat > before.cents_flat + 10.0 {
       return load
     }

@@ -1,3 +1,5 @@
+import ./voicing
+
 test "a known species needs only its name" {
   expect parse(each("sea-cucumber", "Sea Cucumber", " sea_cucumber "))
     == Species.sea_cucumber.guest()
@@ -56,7 +58,7 @@ test "a seed invites three to five different guests" (seed: Int) {
 test "each invited guest can be heard to arrive" (seed: Int) {
   loads = invite(seed).map(guest => guest.load)
   flat =
-    List.filled_by(loads.size + 1, count => timbre.of(stalk.partials(loads[..count])).cents_flat)
+    List.filled_by(loads.size + 1, count => timbre.of(voicing.partials(loads[..count])).cents_flat)
   for at in 0..loads.size { expect flat[at + 1] > flat[at] + 10.0 }
 }
 
@@ -74,5 +76,5 @@ test "every species gets invited by some seed" {
 
 test "each species has its effect at its usual seat" {
   species = each(Species.all)
-  expect timbre.of(stalk.partials([species.guest().load])).verdict == species.effect
+  expect timbre.of(voicing.partials([species.guest().load])).verdict == species.effect
 }

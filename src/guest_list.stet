@@ -8,6 +8,7 @@ import ./recording
 import ./stalk { Load, joint_count }
 import ./timbre { Timbre }
 import ./twang { sample_rate }
+import ./voicing
 
 pub fn text(dinner: Evening) -> Text {
   // Every guest is on the list, as inedible.
@@ -56,7 +57,7 @@ fn lines_of(scene: Scene, guests: [Guest]) -> List<Text> {
   }
 
   loads = scene.loads()
-  heard = timbre.of(stalk.partials(loads))
+  heard = timbre.of(voicing.partials(loads))
   match scene.event {
     :opening => ["She calls dinner.", "{picture([])}  {description(heard)}"]
     :arrival(who, _) => [

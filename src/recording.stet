@@ -7,6 +7,7 @@ import ./stalk { Load }
 import ./tune { Note }
 import ./twang { sample_rate }
 import ./wav
+import ./voicing
 
 // Returns none if the evening is too long for a WAV file.
 pub fn length(dinner: Evening) -> wav.SampleCount? {
@@ -58,16 +59,16 @@ fn write_scene(scene: Scene, edit file: Written, add: fn([u8]) fails io.Error) {
   claim if succeeds { file == old file + wav.bytes_of(sound_in(scene)) }
 
   write_silence(scene.pause, edit file, add)
-  var loads = scene.loads(), partials = stalk.partials(loads)
+  var loads = scene.loads(), partials = voicing.partials(loads)
   for at, note in scene.notes {
     invariant file == old file + wav.bytes_of(silence(scene.pause) + notes_in(scene, at))
-    invariant stalk.partials(loads) returns _ and identical(partials, stalk.partials(loads))
+    invariant voicing.partials(loads) returns _ and identical(partials, voicing.partials(loads))
 
     // Finding the partials is slow, so it's only done again if a guest has crept.
     current = scene.loads_during(at)
     if current != loads {
       loads = current
-      partials = stalk.partials(loads)
+      partials = voicing.partials(loads)
     }
 
     ring = twang.twang(partials, note.hertz(), note.ring)

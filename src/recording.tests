@@ -2,6 +2,7 @@ import ./fixtures { UpToThreeLoads }
 import ./guest { Guest }
 import ./plot { Plot }
 import ./script
+import ./voicing
 
 type Brief = Int where 0 <= it <= 300
 type AnyKey = Int where 24 <= it <= 95  // From C1 to B6.
@@ -23,7 +24,7 @@ fn bytes_in(scene: Scene) -> List<u8> {
 
 fn plain_samples(scene: Scene) -> List<i16> {
   var samples = List.filled(scene.pause, i16(0))
-  partials = stalk.partials(scene.loads())
+  partials = voicing.partials(scene.loads())
   for note in scene.notes {
     samples.extend(twang.twang(partials, note.hertz(), note.ring))
     samples.grow_by(note.silence, 0)
@@ -68,7 +69,7 @@ test "each note of a creep is the twang of a guest who sits there" {
   dinner = Evening(script.parse("enter crab\ncreep crab@20"), call)
   var samples = List.filled(22_050, i16(0))
   for at, seat in [66, 43, 20] {
-    partials = stalk.partials([guest.parse("crab@{seat}").load])
+    partials = voicing.partials([guest.parse("crab@{seat}").load])
     note = call.notes()[at]
     samples.extend(twang.twang(partials, note.hertz(), note.ring))
     samples.grow_by(note.silence, 0)

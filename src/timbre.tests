@@ -1,5 +1,6 @@
 import ./fixtures { partials_with }
 import ./guest
+import ./voicing
 
 fn heard(guests: Str) -> Timbre { of(partials_with(guests)) }
 
@@ -31,15 +32,15 @@ test "the seat matters as much as the guest" {
 
 test "a seed's evening goes from sour, by way of a gong, to a thud" (seed: Int) {
   loads = guest.invite(seed).map(one => one.load)
-  expect of(stalk.partials(loads[..1])).verdict == :sour
-  expect of(stalk.partials(loads[..loads.size - 1])).verdict == :gong
-  expect of(stalk.partials(loads)).verdict == :thud
+  expect of(voicing.partials(loads[..1])).verdict == :sour
+  expect of(voicing.partials(loads[..loads.size - 1])).verdict == :gong
+  expect of(voicing.partials(loads)).verdict == :thud
 }
 
 // Each of these once sent a sponge that was too light to muffle two heavy guests.
 test "a seed with two heavy gongs still ends in a thud" {
   loads = guest.invite(each(194, 494, 742)).map(one => one.load)
-  expect of(stalk.partials(loads)).verdict == :thud
+  expect of(voicing.partials(loads)).verdict == :thud
 }
 
 test "a heap of jelly is a thud, however far it drags the note down" {

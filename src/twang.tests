@@ -1,6 +1,7 @@
 import ./fixtures { OneToFourLoads, Pile, hard, jelly, loads_of }
 import ./listener { strength_of }
 import ./stalk { Load }
+import ./voicing
 
 fn pure(pitch: F64, decay: F64 = 0.0) -> Partial { Partial { pitch, level: 1.0, decay } }
 fn loudest(samples: [i16]) -> Int { samples.map(sample => Int(sample).abs()).max() else 0 }
@@ -64,7 +65,7 @@ test "a twang is the plain sum of the stalk's partials, in focus" (
   loads: List<Load>,
   hertz: Hertz,
 ) {
-  partials = stalk.partials(loads)
+  partials = voicing.partials(loads)
   focused = focus.focused(partials)
   plain = List.filled_by(6000, at => plain_sample(focused, F64(hertz), at, 6000))
   peak = plain.map(value => value.abs()).max() else panic("there are samples")
@@ -79,7 +80,7 @@ test "silence stays silent" {
 }
 
 test "any loads make a twang that starts and ends at rest, with no flat top" (loads: List<Load>) {
-  samples = twang(stalk.partials(loads), 220.0, 4000)
+  samples = twang(voicing.partials(loads), 220.0, 4000)
   expect samples[0] == 0 and samples[3999] == 0
   expect loudest(samples) == peak_level
   expect samples.count(sample => Int(sample).abs() == peak_level) <= 2
@@ -92,7 +93,7 @@ const frame_size = 2048
 // three seconds are up. The note is tuned to 220 Hz, so that a frame is long enough to tell it from
 // its overtones.
 fn expect_note_is_strongest(loads: [Load]) {
-  partials = stalk.partials(loads)
+  partials = voicing.partials(loads)
   hertz = 220.0 / partials[0].pitch
   samples = twang(partials, hertz, 3 * sample_rate)
   window = List.filled_by(frame_size, at => 1.0 - (tau * F64(at) / F64(frame_size)).cos())
@@ -154,7 +155,7 @@ fn hertz_of(key: KeyFromA2) -> F64 { 110.0 * (F64(key - 45) / 12.0).exp2() }
 fn sharpened(hertz: F64, cents: F64) -> F64 { hertz * (cents / 1200.0).exp2() }
 
 fn heard_hertz(loads: [Load], key: KeyFromA2, ring: Size) -> F64 {
-  listener.strongest_hertz(twang(stalk.partials(loads), hertz_of(key), ring))
+  listener.strongest_hertz(twang(voicing.partials(loads), hertz_of(key), ring))
 }
 
 const a2: KeyFromA2 = 45
@@ -212,7 +213,7 @@ test "a note that can be heard has its strongest tone at its lowest partial" (
 ) {
   set_time_limit(120s)
   aboard = loads_of(piles) + loads
-  lowest = stalk.partials(aboard)[0].pitch * hertz_of(key)
+  lowest = voicing.partials(aboard)[0].pitch * hertz_of(key)
   if lowest >= 20.0 {
     expect sharpened(lowest, -50.0) <= heard_hertz(aboard, key, ring) <= sharpened(lowest, 70.0)
   }

@@ -1,6 +1,8 @@
 // What holds between the scenes of an evening, and between two evenings.
 part of evening
 
+import ../voicing
+
 // The stalk changes by just the guest whom the event names, so nobody comes or goes unannounced.
 pub proof fn only_the_named_guest_moves(dinner: Evening, at: Size) {
   require 1 <= at < dinner.scene_count()
@@ -29,15 +31,19 @@ pub proof fn each_guest_comes_and_leaves_once(dinner: Evening, who: Size) {
 pub proof fn no_arrival_raises_the_pitch(dinner: Evening, at: Size) {
   require 1 <= at < dinner.scene_count(), dinner.scene(at).event is :arrival(_, _)
 
-  claim if stalk.partials(dinner.scene(at - 1).loads()) returns light
-      and stalk.partials(dinner.scene(at).loads()) returns heavy {
+  claim if voicing.partials(dinner.scene(at - 1).loads()) returns light
+      and voicing.partials(dinner.scene(at).loads()) returns heavy {
     heavy.size == light.size
       and every rank in 0..light.size { heavy[rank].pitch <= light[rank].pitch }
   }
 
   only_the_named_guest_moves(dinner, at)
   if dinner.scene(at).event is :arrival(_, load) {
-    stalk.an_arrival_raises_no_partial(dinner.scene(at - 1).loads(), dinner.scene(at).loads(), load)
+    voicing.an_arrival_raises_no_partial(
+      dinner.scene(at - 1).loads(),
+      dinner.scene(at).loads(),
+      load,
+    )
   }
 }
 

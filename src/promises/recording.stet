@@ -77,7 +77,7 @@ spec fn ring_of(loads: [Load], note: Note) -> [i16] {
 
   claim result.size == note.ring and is_within_peak(result)
 
-  if stalk.partials(loads) returns partials
+  if voicing.partials(loads) returns partials
       and twang.twang(partials, note.hertz(), note.ring) returns samples {
     return samples
   }

@@ -1,46 +1,43 @@
-// What weight and order can do to the partials, and the terms of the stalk's claims.
+// What weight and order can do to the modes, and the terms of the stalk's claims.
 part of stalk
 
-// If no seat has lost weight, then no partial has risen, counting from the lowest, whatever has
-// become of the softness.
-pub proof fn added_weight_raises_no_partial(before: [Load], after: [Load]) {
-  require has_lost_no_weight(before, after)
+// No mode of a heavier stalk is above the same mode of a lighter one, or above any later mode.
+pub proof fn pitches_keep_their_order(
+  light_plane: Plane,
+  light: [Load],
+  heavy_plane: Plane,
+  heavy: [Load],
+  mode: Size,
+  later: Size,
+) {
+  require resonance.is_no_lighter(chain_of(heavy_plane, heavy), chain_of(light_plane, light))
+  require mode <= later < joint_count
 
-  claim if partials(before) returns light and partials(after) returns heavy {
-    heavy.size == light.size and every at in 0..light.size { heavy[at].pitch <= light[at].pitch }
-  }
+  claim pitch_of(heavy_plane, heavy, mode) <= pitch_of(light_plane, light, later)
 
-  if partials(before) returns light and partials(after) returns heavy {
-    no_sounded_pitch_rises(before, after)
-    sorting_keeps_order(
-      sounded_pitches(after),
-      sounded_pitches(before),
-      heavy.map(partial => partial.pitch),
-      light.map(partial => partial.pitch),
-    )
-  }
+  light_chain = chain_of(light_plane, light)
+  heavy_chain = chain_of(heavy_plane, heavy)
+  resonance.heavier_chain_rings_no_higher(light_chain, heavy_chain, mode, later)
+  resonance.sturdy_chain_rings_low(light_chain, later)
+  prove chain_of(light_plane, []) == chain_of(heavy_plane, [])
+  rounding_keeps_order(
+    resonance.solved_rate(heavy_chain, mode),
+    resonance.solved_rate(light_chain, later),
+    resonance.solved_rate(chain_of(light_plane, []), 0),
+  )
 }
 
-pub proof fn an_arrival_raises_no_partial(before: [Load], after: [Load], newcomer: Load) {
-  require after == before + [newcomer]
-
-  claim if partials(before) returns light and partials(after) returns heavy {
-    heavy.size == light.size and every at in 0..light.size { heavy[at].pitch <= light[at].pitch }
-  }
-
-  added_weight_raises_no_partial(before, after)
-}
-
-// The same guests in the same seats have exactly the same partials, in whatever order they came.
-pub proof fn the_order_is_not_heard(one: [Load], other: [Load]) {
+// The same guests in the same seats have exactly the same modes, in whatever order they came.
+pub proof fn modes_are_alike(plane: Plane, one: [Load], other: [Load], count: Size) {
   require is_permutation(one, other)
 
-  claim if partials(one) returns these and partials(other) returns those { identical(these, those) }
-
-  if partials(one) returns _ and partials(other) returns _ {
-    voices_are_alike(:nod, one, other)
-    voices_are_alike(:sway, one, other)
+  claim if modes_in(plane, one, count) returns these
+      and modes_in(plane, other, count) returns those {
+    identical(these, those)
   }
+
+  // The modes come from each seat's totals, and a sum of whole numbers is the same in any order.
+  prove chain_of(plane, one) == chain_of(plane, other)
 }
 
 pub spec fn has_lost_no_weight(before: [Load], after: [Load]) -> Bool {
@@ -63,11 +60,11 @@ spec fn weight_at(plane: Plane, loads: [Load], at: Int) -> Int {
   own_weight(at) + plane.quarters_carried * grams_on(loads, joint_count - at)
 }
 
-spec fn chain_of(plane: Plane, loads: [Load]) -> [Int] {
+pub spec fn chain_of(plane: Plane, loads: [Load]) -> [Int] {
   range_list(0, joint_count).map(at => weight_at(plane, loads, at))
 }
 
-spec fn pitch_of(plane: Plane, loads: [Load], mode: Size) -> F64 {
+pub spec fn pitch_of(plane: Plane, loads: [Load], mode: Size) -> F64 {
   opaque
 
   claim result > 0.0
@@ -75,46 +72,4 @@ spec fn pitch_of(plane: Plane, loads: [Load], mode: Size) -> F64 {
   rate = resonance.solved_rate(chain_of(plane, loads), mode)
   bare_rate = resonance.solved_rate(chain_of(plane, []), 0)
   (F64(rate) / F64(bare_rate)).sqrt()
-}
-
-spec fn sounded_pitches(loads: [Load]) -> [F64] {
-  [pitch_of(:nod, loads, 0), pitch_of(:sway, loads, 0)]
-    + range_list(1, mode_count).map(mode => pitch_of(:nod, loads, mode))
-    + range_list(1, mode_count).map(mode => pitch_of(:sway, loads, mode))
-}
-
-spec fn is_the_note(partial: Partial, loads: [Load]) -> Bool {
-  partial.pitch == pitch_of(:nod, loads, 0) or partial.pitch == pitch_of(:sway, loads, 0)
-}
-
-spec fn is_rising(pitches: [F64]) -> Bool {
-  every i in 0..pitches.size {
-    every j in i..pitches.size { pitches[i] <= pitches[j] }
-  }
-}
-
-// Each overtone starts at no more than 3/4 of the lowest partial, even with all that are up to 2.5
-// semitones above it, and decays at least 4/3 as fast. The billionth is for rounding.
-spec fn are_under(overtones: [Partial], lowest: Partial) -> Bool {
-  every overtone in overtones {
-    is_under(overtone, lowest)
-      and level_from(overtone.pitch, overtones) <= 0.75 * lowest.level + 1e-9
-  }
-}
-
-spec fn is_under(overtone: Partial, lowest: Partial) -> Bool {
-  overtone.level.abs() <= 0.75 * lowest.level + 1e-9 and overtone.decay >= 4.0 / 3.0 * lowest.decay
-}
-
-// It's at most about 4/5 as strong, both at the start and over the whole twang, where a partial's
-// level adds up to its first level divided by its decay.
-spec fn is_weaker(partial: Partial, lowest: Partial) -> Bool {
-  partial.level.abs() <= 0.801 * lowest.level
-    and partial.level.abs() / partial.decay <= 0.801 * lowest.level / lowest.decay
-}
-
-spec fn level_from(base: F64, partials: [Partial]) -> F64 {
-  last = partials.last() else return 0.0
-  level_from(base, partials[..partials.size - 1])
-    + if base <= last.pitch <= 1.16 * base { last.level.abs() } else { 0.0 }
 }

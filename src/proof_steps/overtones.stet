@@ -1,6 +1,6 @@
 // The proof that overtones which add up to one tone stay under the limit together. A *band* is the
 // partials from some base pitch up to 1.16 times that.
-part of stalk
+part of voicing
 
 spec fn level_near(overtone: Partial, partials: [Partial]) -> F64 {
   last = partials.last() else return 0.0

@@ -1,0 +1,156 @@
+// Shapes the stalk's modes into the partials that are heard.
+part promises/voicing, proof_steps/voicing, proof_steps/overtones
+
+import ./stalk { Load, Partial, Plane, has_lost_no_weight, modes_in, pitch_of }
+
+// The modes that are sounded in each plane. The rest are too faint to hear.
+pub const mode_count = 32
+
+// Returns the stalk's partials, the lowest first. The *note* is the lowest mode of each plane, and
+// the rest are its overtones.
+pub fn partials(loads: [Load]) -> List<Partial> {
+  // There's a partial at the pitch of each mode, and at no other.
+  claim is_permutation(result.map(partial => partial.pitch), sounded_pitches(loads))
+  claim is_rising(result.map(partial => partial.pitch))
+
+  // The lowest is the nod's half of the note, and nothing starts out louder.
+  claim result[0].pitch == pitch_of(:nod, loads, 0)
+    and result[0].level > 0.0
+    and result[0].decay > 0.0
+  claim every partial in result { partial.level.abs() <= result[0].level }
+
+  // The lowest is clearly the strongest, so that the ear doesn't move up to another.
+  claim every partial in result {
+    partial.pitch == result[0].pitch or is_weaker(partial, result[0])
+  }
+
+  // All but the note are under it, alone and together.
+  claim every partial in result { is_the_note(partial, loads) or is_under(partial, result[0]) }
+  claim if note_then_overtones(loads) returns unsorted {
+    is_permutation(result, unsorted) and are_under(unsorted[2..], result[0])
+  }
+
+  unsorted = note_then_overtones(loads)
+  proof the_nod_is_lowest(loads)
+  prove every partial in unsorted { unsorted[0].pitch <= partial.pitch }
+  prove every partial in unsorted { partial.level.abs() <= unsorted[0].level }
+  by_pitch(unsorted)
+}
+
+fn by_pitch(partials: [Partial]) -> List<Partial> {
+  proved require partials.size > 0, every partial in partials { partials[0].pitch <= partial.pitch }
+
+  claim is_permutation(result, partials)
+  claim is_permutation(result.map(partial => partial.pitch), partials.map(partial => partial.pitch))
+  claim is_rising(result.map(partial => partial.pitch))
+
+  // The sort is stable, so the sway doesn't come first where it ties with the nod.
+  claim identical(result[0], partials[0])
+
+  partials.sorted_by(partial => partial.pitch)
+}
+
+fn note_then_overtones(loads: [Load]) -> List<Partial> {
+  claim identical(result.map(partial => partial.pitch), sounded_pitches(loads))
+  claim is_audible(result[0]) and is_tame(result[0]) and 0.0 < result[1].level <= result[0].level
+  claim are_under(result[2..], result[0])
+  claim every partial in result[1..] { is_weaker(partial, result[0]) }
+
+  nod = voice_of(:nod, loads)
+  sway = voice_of(:sway, loads)
+  [nod[0], kept_weaker(nod[0], sway[0])] + kept_under(nod[0], nod[1..] + sway[1..])
+}
+
+// The note's higher half is at most this share of its lower. On the bare stalk it's 2/3.
+const loudest_higher_half = 0.8
+
+// A heap by the root can resonate with the note's higher half, and a soft guest there soaks up the
+// lower one faster. Both keep their ring, so if the higher rings longer, it starts out quieter.
+fn kept_weaker(lowest: Partial, higher: Partial) -> Partial {
+  proved require is_audible(lowest), is_tame(lowest), is_audible(higher), is_tame(higher)
+
+  claim identical(result.pitch, higher.pitch)
+  claim 0.0 < result.level <= lowest.level and is_weaker(result, lowest)
+
+  limit = loudest_higher_half * lowest.level * min(1.0, higher.decay / lowest.decay)
+  Partial { ..higher, level: min(higher.level, limit) }
+}
+
+// The physics keeps a mode far inside these ranges, but that isn't proved, so they're checked.
+type Voice = List<Partial>
+  where it.size == mode_count and is_audible(it[0]) and it.all(partial => is_tame(partial))
+
+fn is_audible(lowest: Partial) -> Bool { 0.1 <= lowest.level <= 100.0 }
+
+fn is_tame(partial: Partial) -> Bool {
+  1e-9 <= partial.pitch <= 1e9 and partial.level.abs() <= 1e5 and 0.1 <= partial.decay <= 1e9
+}
+
+fn voice_of(plane: Plane, loads: [Load]) -> Voice {
+  claim every mode, partial in result { identical(partial.pitch, pitch_of(plane, loads, mode)) }
+
+  modes_in(plane, loads, mode_count).map(mode => {
+    level = mode.level * skull_gain(mode.pitch) * plane.loudness
+    decay = if mode.is_overtone { mode.decay } else { min(mode.decay, fastest_decay(mode.pitch)) }
+    Partial { ..mode, level, decay }
+  })
+}
+
+// A heap of jelly would soak up a deep note before it had swung, and leave it a pitch that rose as
+// hard guests freed it. So the note lasts for a few swings of A2, or as long as a thud can.
+fn fastest_decay(pitch: F64) -> F64 { max(140.0 * pitch, 8.0) }
+
+// Partials within this ratio add up to one tone. The note's own pair can be nearly this far apart.
+const tone_width = 1.16
+
+// An overtone starts at no more than this share of the lowest partial, and decays at least this
+// many times as fast, so that it soon stays under the dips of the note's beat too. The bare stalk
+// is inside both limits, at 0.68 and 1.4.
+const loudest_overtone = 0.75
+const least_overtone_decay = 4.0 / 3.0
+
+// The ear takes the strongest tone for the pitch. Left alone, an overtone can shout down the note,
+// or outlast it because it leaves a soft guest's seat still, and then weight would lift the tune.
+fn kept_under(lowest: Partial, overtones: [Partial]) -> List<Partial> {
+  proved require is_audible(lowest), is_tame(lowest), overtones.size <= 2 * mode_count
+  proved require every overtone in overtones { is_tame(overtone) }
+
+  claim result.size == overtones.size
+  claim every at, kept in result { identical(kept.pitch, overtones[at].pitch) }
+  claim are_under(result, lowest)
+  claim every kept in result { is_weaker(kept, lowest) }
+
+  limit = loudest_overtone * lowest.level
+  kept = overtones.map(overtone => {
+    together = level_around(overtone, overtones)
+    Partial {
+      ..overtone,
+      level: overtone.level * if together > limit { limit / together } else { 1.0 },
+      decay: max(overtone.decay, least_overtone_decay * lowest.decay),
+    }
+  })
+
+  prove every base in kept { level_from(base.pitch, kept) <= limit + 1e-9 } by {
+    band_stays_under(overtones, kept, base.pitch, limit)
+  }
+
+  prove every at in 0..kept.size { kept[at].level.abs() <= limit + 1e-9 } by {
+    one_stays_under(overtones, at, limit)
+  }
+
+  prove every one in kept { is_weaker(one, lowest) } by { under_is_weaker(one, lowest) }
+  kept
+}
+
+fn level_around(overtone: Partial, overtones: [Partial]) -> F64 {
+  claim identical(result, level_near(overtone, overtones))
+
+  overtones.sum(other => if is_one_tone(overtone, other) { other.level.abs() } else { 0.0 })
+}
+
+fn is_one_tone(a: Partial, b: Partial) -> Bool {
+  max(a.pitch, b.pitch) <= tone_width * min(a.pitch, b.pitch)
+}
+
+// Her skull is the sounding board. It favors the middle of the range, as a small one does.
+fn skull_gain(pitch: F64) -> F64 { pitch.hypot(1.0).sqrt() / (1.0 + (pitch / 24.0).powi(2)) }
