@@ -1,20 +1,12 @@
-// Turns the stalk's partials into the samples of one twang.
-import math { pi, tau }
-import ./focus
+// Turns partials into the samples of one twang.
+import math { pi }
 import ./stalk { Partial }
+import ./voicing { Sine }
 
 pub const sample_rate = 44_100
 
 // Each twang peaks here, a decibel below the most that a sample can hold.
 pub const peak_level = 29_000
-
-// Partials above this are left out, since near half the sample rate they'd fold back as other
-// tones.
-const highest_hertz = 18_000.0
-
-// Nothing swings more slowly than this, which is once in a third of a second. With less than a
-// swing, the strongest tone would flicker between 0 Hz and the note.
-const lowest_hertz = 3.0
 
 // A stalk that's pulled aside is tighter, so each twang starts a little sharp and then settles.
 const sharpness = 0.03
@@ -29,9 +21,7 @@ pub fn twang(partials: [Partial], hertz: F64, length: Size) -> List<i16> {
   claim every sample in result { -peak_level <= sample <= peak_level }
 
   var wave = List.filled(length, 0.0)
-  for partial in focus.focused(partials) {
-    if partial.pitch * hertz < highest_hertz { add_partial(edit wave, partial, hertz) }
-  }
+  for sine in voicing.sines(partials, hertz) { add_sine(edit wave, sine) }
 
   leveled(List.filled_by(length, at => fixed_point(wave[at] * envelope(at, length))))
 }
@@ -42,15 +32,14 @@ const block_size = 32
 // This is far below the smallest step of a sample.
 const inaudible_level = 1e-7
 
-fn add_partial(edit wave: [F64], partial: Partial, hertz: F64) {
-  speed = max(tau * hertz * partial.pitch, tau * lowest_hertz)
-  shrink = (-partial.decay / F64(sample_rate)).exp()
+fn add_sine(edit wave: [F64], sine: Sine) {
+  shrink = (-sine.decay / F64(sample_rate)).exp()
   for start in 0..wave.size by block_size {
-    level = partial.level * (-partial.decay * seconds_at(start)).exp()
+    level = sine.level * (-sine.decay * seconds_at(start)).exp()
     if level.abs() < inaudible_level { return }
 
-    phase = speed * stalk_seconds_at(start)
-    step = (speed * stalk_seconds_at(start + block_size) - phase) / F64(block_size)
+    phase = sine.speed * stalk_seconds_at(start)
+    step = (sine.speed * stalk_seconds_at(start + block_size) - phase) / F64(block_size)
     turn_x = shrink * step.cos()
     turn_y = shrink * step.sin()
     var x = level * phase.cos(), y = level * phase.sin()

@@ -1,7 +1,7 @@
+import math { tau }
 import ./fixtures { OneToFourLoads, Pile, hard, jelly, loads_of }
 import ./listener { strength_of }
 import ./stalk { Load }
-import ./voicing
 
 fn pure(pitch: F64, decay: F64 = 0.0) -> Partial { Partial { pitch, level: 1.0, decay } }
 fn loudest(samples: [i16]) -> Int { samples.map(sample => Int(sample).abs()).max() else 0 }
@@ -18,7 +18,7 @@ test "a steady partial rings at the note times its pitch" {
 
 test "the blocks follow the plain formula" {
   var wave = List.filled(9001, 0.0)
-  add_partial(edit wave, Partial { pitch: 7.0, level: -0.5, decay: 9.0 }, 110.0)
+  add_sine(edit wave, Sine { speed: tau * 770.0, level: -0.5, decay: 9.0 })
   for at, value in wave {
     time = F64(at) / 44100.0
     turns = 770.0 * (time + 0.00075 * (1.0 - (-40.0 * time).exp()))
@@ -66,7 +66,7 @@ test "a twang is the plain sum of the stalk's partials, in focus" (
   hertz: Hertz,
 ) {
   partials = voicing.partials(loads)
-  focused = focus.focused(partials)
+  focused = voicing.focused(partials)
   plain = List.filled_by(6000, at => plain_sample(focused, F64(hertz), at, 6000))
   peak = plain.map(value => value.abs()).max() else panic("there are samples")
   for at, sample in twang(partials, F64(hertz), 6000) {
@@ -99,7 +99,7 @@ fn expect_note_is_strongest(loads: [Load]) {
   window = List.filled_by(frame_size, at => 1.0 - (tau * F64(at) / F64(frame_size)).cos())
 
   // The sway carries 3/4 of the weight, so it's at most the root of 4/3 above the nod.
-  tones = partials.map(partial => partial.pitch * hertz).filter(tone => tone < highest_hertz)
+  tones = partials.map(partial => partial.pitch * hertz).filter(tone => tone < 18_000.0)
   note_tones = tones.filter(tone => tone < 220.0 * 1.155)
   overtones = tones[note_tones.size..]
   beat_hertz = tones[1] - tones[0]

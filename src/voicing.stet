@@ -1,13 +1,24 @@
-// Shapes the stalk's modes into the partials that are heard.
+// The whole way from the stalk's modes to what's heard. The *note* is the lowest mode of each
+// plane, so it has a lower and a higher *half*, and the other modes are its *overtones*.
+//
+// Once her skull has given each mode its level, five steps shape them, in this order:
+// 1. The note is given time to swing.
+// 2. Its higher half is limited, to be weaker than its lower.
+// 3. Its overtones are limited, to be weaker and briefer than that too.
+// 4. The twang is put in focus.
+// 5. It's kept to the range of frequencies that can be played.
+//
+// `partials` takes the first three, and the guest list and a seed's choice of seats go by that.
+// `sines` takes the last two, which only the recording sees.
 part promises/voicing, proof_steps/voicing, proof_steps/overtones
 
+import math { tau }
 import ./stalk { Load, Partial, Plane, has_lost_no_weight, modes_in, pitch_of }
 
 // The modes that are sounded in each plane. The rest are too faint to hear.
 pub const mode_count = 32
 
-// Returns the stalk's partials, the lowest first. The *note* is the lowest mode of each plane, and
-// the rest are its overtones.
+// Returns the partials of a stalk with these loads, the lowest first.
 pub fn partials(loads: [Load]) -> List<Partial> {
   // There's a partial at the pitch of each mode, and at no other.
   claim is_permutation(result.map(partial => partial.pitch), sounded_pitches(loads))
@@ -35,6 +46,14 @@ pub fn partials(loads: [Load]) -> List<Partial> {
   prove every partial in unsorted { unsorted[0].pitch <= partial.pitch }
   prove every partial in unsorted { partial.level.abs() <= unsorted[0].level }
   by_pitch(unsorted)
+}
+
+// A partial as it's played. Its speed is in radians a second.
+pub data Sine { speed: F64, level: F64, decay: F64 }
+
+// Returns what's played of the partials, when the bare stalk would ring at `hertz`.
+pub fn sines(partials: [Partial], hertz: F64) -> List<Sine> {
+  focused(partials).filter_map(partial => sine_in_range(partial, hertz))
 }
 
 fn by_pitch(partials: [Partial]) -> List<Partial> {
@@ -154,3 +173,102 @@ fn is_one_tone(a: Partial, b: Partial) -> Bool {
 
 // Her skull is the sounding board. It favors the middle of the range, as a small one does.
 fn skull_gain(pitch: F64) -> F64 { pitch.hypot(1.0).sqrt() / (1.0 + (pitch / 24.0).powi(2)) }
+
+// Step 4 keeps a twang's strongest tone at its lowest partial, which comes first.
+//
+// A brief sound has no exact pitch, so each partial is blurred over the frequencies around it. The
+// blurs add up, and their peak can be far from the lowest partial, even though that's the
+// strongest. An arrival could then lift the tune while every partial fell. So whatever would blur
+// into the lowest is turned down. That comes on gradually, since a sudden change would move the
+// peak too.
+pub fn focused(partials: [Partial]) -> List<Partial> {
+  // No pitch changes, so whatever raises none of the stalk's partials raises none of these.
+  claim result.size == partials.size
+  claim every at, partial in result { identical(partial.pitch, partials[at].pitch) }
+
+  // The lowest can only gain on the others.
+  claim if partials.size > 0 and rings(partials[0]) {
+    not exceeds(partials[0], result[0])
+      and every at in 1..result.size { not exceeds(result[at], partials[at]) }
+  }
+
+  lowest = partials.first() else return []
+  others = partials[1..]
+  higher = others.first_where(partial => not partial.is_overtone)
+  [if higher is some(half) { joined(lowest, half) } else { lowest }]
+    + others.map(partial => turned_down(partial, lowest))
+}
+
+fn turned_down(partial: Partial, lowest: Partial) -> Partial {
+  claim identical(result.pitch, partial.pitch)
+  claim if rings(lowest) { not exceeds(result, partial) }
+
+  if not partial.is_overtone {
+    return Partial { ..partial, level: partial.level * beating_share(lowest) }
+  }
+
+  limit = loudest_beside(lowest, partial.pitch)
+  Partial { ..partial, level: partial.level.clamp(-limit, limit) }
+}
+
+// The note's halves beat in full if it rings about as long as a gong, and is no deeper than this.
+const fastest_beating_decay = 3.0
+const lowest_beating_pitch = 0.2
+
+// How much of the note's higher half is left to beat against the lower. A thud is over too soon to
+// beat, and a very deep note beats too slowly.
+fn beating_share(lowest: Partial) -> F64 {
+  claim if rings(lowest) { 0.0 <= result <= 1.0 }
+
+  ring = min(1.0, fastest_beating_decay / lowest.decay)
+  height = min(1.0, lowest.pitch / lowest_beating_pitch)
+  ring * ring * height * height
+}
+
+// The lower half takes over what the higher gives up, with its longer ring. So the note starts as
+// loud as it did, and rings about as long as the guest list says.
+fn joined(lowest: Partial, higher: Partial) -> Partial {
+  claim identical(result.pitch, lowest.pitch)
+  claim if rings(lowest) { not exceeds(lowest, result) }
+
+  given = higher.level.abs() * (1.0 - beating_share(lowest))
+  level = lowest.level + given
+
+  // Over the whole twang, a level adds up to its start divided by its decay.
+  stretch = (lowest.level + given * lowest.decay / higher.decay) / level
+  Partial {
+    ..lowest,
+    level,
+    decay: if stretch > 1.0 { lowest.decay / stretch } else { lowest.decay },
+  }
+}
+
+// The pitch is promised from A2 up, for a note of a third of a second. Stopping a note that soon
+// blurs it about as much as this decay would.
+const a2_hertz = 110.0
+const brief_note_decay = 15.0
+
+// An overtone may pull the peak by this share of its frequency, which is 5 cents.
+const most_pull = 0.003
+
+// An overtone pulls harder on the peak the closer it is, and the more blurred the note.
+fn loudest_beside(lowest: Partial, pitch: F64) -> F64 {
+  blur = (lowest.decay + brief_note_decay) / (tau * a2_hertz)
+  distance = (pitch * pitch - lowest.pitch * lowest.pitch).abs()
+  most_pull * lowest.level * distance / (2.0 * blur * blur)
+}
+
+// Partials above this are left out, since near half the sample rate they'd fold back as other
+// tones.
+const highest_hertz = 18_000.0
+
+// Nothing swings more slowly than this, which is once in a third of a second. With less than a
+// swing, the strongest tone would flicker between 0 Hz and the note.
+const lowest_hertz = 3.0
+
+// Step 5 returns none for a partial that's too high to play, and raises one that's too low.
+fn sine_in_range(partial: Partial, hertz: F64) -> Sine? {
+  speed = max(tau * hertz * partial.pitch, tau * lowest_hertz)
+  sine = Sine { speed, level: partial.level, decay: partial.decay }
+  if partial.pitch * hertz < highest_hertz { sine } else { none }
+}

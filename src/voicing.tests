@@ -1,4 +1,5 @@
-import ./fixtures { Pile, hard, jelly, loads_of }
+import ./fixtures { Pile, hard, jelly, loads_of, partials_with }
+import ./timbre
 
 fn lowest(loads: [Load]) -> Partial { partials(loads)[0] }
 
@@ -141,4 +142,33 @@ test "the note's pair are within two and a half semitones" (piles: HugePiles) {
   [nod, sway] = Plane.all.map(plane => modes_in(plane, loads_of(piles), 1)[0].pitch)
     else panic("there are two planes")
   expect nod <= sway <= nod * (2.5 / 12.0).exp2()
+}
+
+test "focusing leaves the bare stalk, sour notes and gongs as they are" {
+  listed = partials_with(
+    each("", "limpet", "brittle-star sea-spider", "crab", "limpet crab", "giant-isopod iron-snail")
+  )
+  expect focused(listed) == listed
+}
+
+test "a thud's lower half takes over from its higher, and its overtones are left as they are" {
+  listed = partials_with(each("sea-cucumber", "sea-pig@26", "limpet crab sea-cucumber"))
+  heard = focused(listed)
+  expect 0.0 < heard[1].level < 0.01 * heard[0].level
+  expect (heard[0].level + heard[1].level).is_near(listed[0].level + listed[1].level, 1e-12)
+  expect heard[2..] == listed[2..]
+  expect timbre.of(heard) == timbre.of(listed)
+}
+
+test "an overtone close to a deep thud is turned down, but not silenced, and keeps its phase" {
+  lowest = Partial { pitch: 0.3, level: 1.0, decay: 40.0 }
+  overtone = Partial { pitch: 0.5, level: -0.4, decay: 60.0, is_overtone: true }
+  expect focused([lowest, overtone])[1].level.is_near(-0.038, 0.001)
+}
+
+// The guest list goes by the partials before they're put in focus.
+test "a twang still rings about as long as the list says" (loads: List<Load>) {
+  listed = partials(loads)
+  seconds = timbre.of(listed).ring_seconds
+  expect timbre.of(focused(listed)).ring_seconds.is_near(seconds, max(0.1, 0.2 * seconds))
 }

@@ -84,3 +84,12 @@ spec fn level_from(base: F64, partials: [Partial]) -> F64 {
   level_from(base, partials[..partials.size - 1])
     + if base <= last.pitch <= 1.16 * base { last.level.abs() } else { 0.0 }
 }
+
+spec fn rings(partial: Partial) -> Bool {
+  partial.pitch > 0.0 and partial.level > 0.0 and partial.decay > 0.0
+}
+
+// It starts louder, or dies away more slowly.
+spec fn exceeds(one: Partial, other: Partial) -> Bool {
+  one.level.abs() > other.level.abs() or one.decay < other.decay
+}
