@@ -21,10 +21,10 @@ pub table Plane | quarters_carried: Int | loudness: F64 {
 }
 
 pub data Partial {
-  pitch: F64,  // As a multiple of the bare stalk's lowest frequency.
-  level: F64,  // At the moment of release. Its sign is its phase.
-  decay: F64,  // The level is multiplied by e^-decay each second.
-  is_overtone: Bool = false,
+  pitch: F64,         // As a multiple of the bare stalk's lowest frequency.
+  level: F64,         // At the moment of release. Its sign is its phase.
+  decay: F64,         // The level is multiplied by e^-decay each second.
+  is_overtone: Bool,  // The note is the lowest mode of each plane, and the rest are overtones.
 }
 
 // Weights are in quarter grams. The lure stretches the overtones a little, which makes them glassy.
@@ -34,10 +34,12 @@ const lure_weight = 12
 // She pulls the stalk aside at this seat, and lets go.
 const plucked_seat = 76
 
-// Each level is the mode's pull on her skull, as a share of the pull that she gave the stalk.
+// Returns a plane's first modes, the lowest first. Each level is the mode's pull on her skull, as a
+// share of the pull that she gave the stalk.
 pub fn modes_in(plane: Plane, loads: [Load], count: Size) -> List<Partial> {
   claim result.size == count
   claim every mode, partial in result { identical(partial.pitch, pitch_of(plane, loads, mode)) }
+  claim every mode, partial in result { partial.is_overtone == (mode > 0) }
 
   bare_rate = resonance.rate_of(weights_in(plane, []), 0)
   weights = weights_in(plane, loads)
@@ -97,8 +99,8 @@ fn unit_swings(weights: [Weight], rate: Rate) -> List<F64> {
 }
 
 // Each thing on the stalk soaks up a mode in proportion to its share of the mode's motion. So a
-// soft guest can't hush a mode that leaves its seat still, and a hard one is a flywheel that
-// prolongs it.
+// soft guest takes nothing from a mode that leaves its seat still, and a hard one is a flywheel.
+// This is only the stalk's own decay: voicing then hurries an overtone that would outlast the note.
 fn decay_of(weights: [Weight], jelly: [Int], swings: [F64], pitch: F64) -> F64 {
   stalk_loss = 1.2 + 0.3 * pitch
   shell_loss = 0.2

@@ -3,7 +3,10 @@ import ./fixtures { OneToFourLoads, Pile, hard, jelly, loads_of }
 import ./listener { strength_of }
 import ./stalk { Load }
 
-fn pure(pitch: F64, decay: F64 = 0.0) -> Partial { Partial { pitch, level: 1.0, decay } }
+fn pure(pitch: F64) -> Partial {
+  Partial { pitch, level: 1.0, decay: 0.0, is_overtone: false }
+}
+
 fn loudest(samples: [i16]) -> Int { samples.map(sample => Int(sample).abs()).max() else 0 }
 
 test "a steady partial rings at the note times its pitch" {

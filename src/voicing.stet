@@ -18,6 +18,9 @@ import ./stalk { Load, Partial, Plane, has_lost_no_weight, modes_in, pitch_of }
 // The modes that are sounded in each plane. The rest are too faint to hear.
 pub const mode_count = 32
 
+// The pitch that's heard is promised from A2 up, so steps 1 and 4 are sized for that note.
+const a2_hertz = 110.0
+
 // Returns the partials of a stalk with these loads, the lowest first.
 pub fn partials(loads: [Load]) -> List<Partial> {
   // There's a partial at the pitch of each mode, and at no other.
@@ -56,6 +59,20 @@ pub fn sines(partials: [Partial], hertz: F64) -> List<Sine> {
   focused(partials).filter_map(partial => sine_in_range(partial, hertz))
 }
 
+fn note_then_overtones(loads: [Load]) -> List<Partial> {
+  claim identical(result.map(partial => partial.pitch), sounded_pitches(loads))
+  claim is_audible(result[0]) and is_tame(result[0]) and 0.0 < result[1].level <= result[0].level
+  claim are_under(result[2..], result[0])
+  claim every partial in result[1..] { is_weaker(partial, result[0]) }
+
+  modes = voice_of(:nod, loads) + voice_of(:sway, loads)
+  overtones = modes.filter(mode => mode.is_overtone)
+  [lower, higher] = modes.filter(mode => not mode.is_overtone).map(half => prolonged_half(half))
+    else panic("each plane has one half of the note")
+
+  [lower, limited_higher_half(lower, higher)] + limited_overtones(lower, overtones)
+}
+
 fn by_pitch(partials: [Partial]) -> List<Partial> {
   proved require partials.size > 0, every partial in partials { partials[0].pitch <= partial.pitch }
 
@@ -69,31 +86,18 @@ fn by_pitch(partials: [Partial]) -> List<Partial> {
   partials.sorted_by(partial => partial.pitch)
 }
 
-fn note_then_overtones(loads: [Load]) -> List<Partial> {
-  claim identical(result.map(partial => partial.pitch), sounded_pitches(loads))
-  claim is_audible(result[0]) and is_tame(result[0]) and 0.0 < result[1].level <= result[0].level
-  claim are_under(result[2..], result[0])
-  claim every partial in result[1..] { is_weaker(partial, result[0]) }
+// One plane's modes, as they come from her skull.
+fn voice_of(plane: Plane, loads: [Load]) -> Voice {
+  claim every mode, partial in result { identical(partial.pitch, pitch_of(plane, loads, mode)) }
+  claim every mode, partial in result { partial.is_overtone == (mode > 0) }
 
-  nod = voice_of(:nod, loads)
-  sway = voice_of(:sway, loads)
-  [nod[0], kept_weaker(nod[0], sway[0])] + kept_under(nod[0], nod[1..] + sway[1..])
+  modes_in(plane, loads, mode_count).map(mode => {
+    Partial { ..mode, level: mode.level * skull_gain(mode.pitch) * plane.loudness }
+  })
 }
 
-// The note's higher half is at most this share of its lower. On the bare stalk it's 2/3.
-const loudest_higher_half = 0.8
-
-// A heap by the root can resonate with the note's higher half, and a soft guest there soaks up the
-// lower one faster. Both keep their ring, so if the higher rings longer, it starts out quieter.
-fn kept_weaker(lowest: Partial, higher: Partial) -> Partial {
-  proved require is_audible(lowest), is_tame(lowest), is_audible(higher), is_tame(higher)
-
-  claim identical(result.pitch, higher.pitch)
-  claim 0.0 < result.level <= lowest.level and is_weaker(result, lowest)
-
-  limit = loudest_higher_half * lowest.level * min(1.0, higher.decay / lowest.decay)
-  Partial { ..higher, level: min(higher.level, limit) }
-}
+// Her skull is the sounding board. It favors the middle of the range, as a small one does.
+fn skull_gain(pitch: F64) -> F64 { pitch.hypot(1.0).sqrt() / (1.0 + (pitch / 24.0).powi(2)) }
 
 // The physics keeps a mode far inside these ranges, but that isn't proved, so they're checked.
 type Voice = List<Partial>
@@ -105,19 +109,40 @@ fn is_tame(partial: Partial) -> Bool {
   1e-9 <= partial.pitch <= 1e9 and partial.level.abs() <= 1e5 and 0.1 <= partial.decay <= 1e9
 }
 
-fn voice_of(plane: Plane, loads: [Load]) -> Voice {
-  claim every mode, partial in result { identical(partial.pitch, pitch_of(plane, loads, mode)) }
+// ---- Step 1: time to swing ----
 
-  modes_in(plane, loads, mode_count).map(mode => {
-    level = mode.level * skull_gain(mode.pitch) * plane.loudness
-    decay = if mode.is_overtone { mode.decay } else { min(mode.decay, fastest_decay(mode.pitch)) }
-    Partial { ..mode, level, decay }
-  })
-}
+// At this decay, a note takes nearly three swings to fall by 30 dB.
+const most_decay_per_swing = 14.0 / 11.0
+
+// At this one it takes 0.43 s, which is about as long as a thud can last.
+const slowest_thud_decay = 8.0
 
 // A heap of jelly would soak up a deep note before it had swung, and leave it a pitch that rose as
-// hard guests freed it. So the note lasts for a few swings of A2, or as long as a thud can.
-fn fastest_decay(pitch: F64) -> F64 { max(140.0 * pitch, 8.0) }
+// hard guests freed it. So the note lasts for a few swings, or if it's very deep, as long as a
+// thud.
+fn prolonged_half(half: Partial) -> Partial {
+  fastest = max(most_decay_per_swing * a2_hertz * half.pitch, slowest_thud_decay)
+  Partial { ..half, decay: min(half.decay, fastest) }
+}
+
+// ---- Step 2: the note's higher half ----
+
+// The note's higher half is at most this share of its lower. On the bare stalk it's 2/3.
+const loudest_higher_half = 0.8
+
+// A heap by the root can resonate with the note's higher half, and a soft guest there soaks up the
+// lower one faster. Both keep their ring, so if the higher rings longer, it starts out quieter.
+fn limited_higher_half(lowest: Partial, higher: Partial) -> Partial {
+  proved require is_audible(lowest), is_tame(lowest), is_audible(higher), is_tame(higher)
+
+  claim identical(result.pitch, higher.pitch)
+  claim 0.0 < result.level <= lowest.level and is_weaker(result, lowest)
+
+  limit = loudest_higher_half * lowest.level * min(1.0, higher.decay / lowest.decay)
+  Partial { ..higher, level: min(higher.level, limit) }
+}
+
+// ---- Step 3: the overtones ----
 
 // Partials within this ratio add up to one tone. The note's own pair can be nearly this far apart.
 const tone_width = 1.16
@@ -130,9 +155,9 @@ const least_overtone_decay = 4.0 / 3.0
 
 // The ear takes the strongest tone for the pitch. Left alone, an overtone can shout down the note,
 // or outlast it because it leaves a soft guest's seat still, and then weight would lift the tune.
-fn kept_under(lowest: Partial, overtones: [Partial]) -> List<Partial> {
+fn limited_overtones(lowest: Partial, overtones: [Partial]) -> List<Partial> {
   proved require is_audible(lowest), is_tame(lowest), overtones.size <= 2 * mode_count
-  proved require every overtone in overtones { is_tame(overtone) }
+  proved require every overtone in overtones { overtone.is_overtone and is_tame(overtone) }
 
   claim result.size == overtones.size
   claim every at, kept in result { identical(kept.pitch, overtones[at].pitch) }
@@ -149,15 +174,7 @@ fn kept_under(lowest: Partial, overtones: [Partial]) -> List<Partial> {
     }
   })
 
-  prove every base in kept { level_from(base.pitch, kept) <= limit + 1e-9 } by {
-    band_stays_under(overtones, kept, base.pitch, limit)
-  }
-
-  prove every at in 0..kept.size { kept[at].level.abs() <= limit + 1e-9 } by {
-    one_stays_under(overtones, at, limit)
-  }
-
-  prove every one in kept { is_weaker(one, lowest) } by { under_is_weaker(one, lowest) }
+  proof limits_are_met(lowest, overtones, kept)
   kept
 }
 
@@ -171,16 +188,13 @@ fn is_one_tone(a: Partial, b: Partial) -> Bool {
   max(a.pitch, b.pitch) <= tone_width * min(a.pitch, b.pitch)
 }
 
-// Her skull is the sounding board. It favors the middle of the range, as a small one does.
-fn skull_gain(pitch: F64) -> F64 { pitch.hypot(1.0).sqrt() / (1.0 + (pitch / 24.0).powi(2)) }
+// ---- Step 4: focus ----
 
-// Step 4 keeps a twang's strongest tone at its lowest partial, which comes first.
-//
 // A brief sound has no exact pitch, so each partial is blurred over the frequencies around it. The
 // blurs add up, and their peak can be far from the lowest partial, even though that's the
 // strongest. An arrival could then lift the tune while every partial fell. So whatever would blur
-// into the lowest is turned down. That comes on gradually, since a sudden change would move the
-// peak too.
+// into the lowest, which comes first, is turned down. That comes on gradually, since a sudden
+// change would move the peak too.
 pub fn focused(partials: [Partial]) -> List<Partial> {
   // No pitch changes, so whatever raises none of the stalk's partials raises none of these.
   claim result.size == partials.size
@@ -195,20 +209,37 @@ pub fn focused(partials: [Partial]) -> List<Partial> {
   lowest = partials.first() else return []
   others = partials[1..]
   higher = others.first_where(partial => not partial.is_overtone)
-  [if higher is some(half) { joined(lowest, half) } else { lowest }]
-    + others.map(partial => turned_down(partial, lowest))
+  [if higher is some(half) { focused_lower_half(lowest, half) } else { lowest }]
+    + others.map(partial => if partial.is_overtone {
+      focused_overtone(lowest, partial)
+    } else {
+      focused_higher_half(lowest, partial)
+    })
 }
 
-fn turned_down(partial: Partial, lowest: Partial) -> Partial {
-  claim identical(result.pitch, partial.pitch)
-  claim if rings(lowest) { not exceeds(result, partial) }
+// The lower half takes over what the higher gives up, with its longer ring. So the note starts as
+// loud as it did, and rings about as long as the guest list says.
+fn focused_lower_half(lowest: Partial, higher: Partial) -> Partial {
+  claim identical(result.pitch, lowest.pitch)
+  claim if rings(lowest) { not exceeds(lowest, result) }
 
-  if not partial.is_overtone {
-    return Partial { ..partial, level: partial.level * beating_share(lowest) }
+  given = higher.level.abs() * (1.0 - beating_share(lowest))
+  level = lowest.level + given
+
+  // Over the whole twang, a level adds up to its start divided by its decay.
+  stretch = (lowest.level + given * lowest.decay / higher.decay) / level
+  Partial {
+    ..lowest,
+    level,
+    decay: if stretch > 1.0 { lowest.decay / stretch } else { lowest.decay },
   }
+}
 
-  limit = loudest_beside(lowest, partial.pitch)
-  Partial { ..partial, level: partial.level.clamp(-limit, limit) }
+fn focused_higher_half(lowest: Partial, higher: Partial) -> Partial {
+  claim identical(result.pitch, higher.pitch)
+  claim if rings(lowest) { not exceeds(result, higher) }
+
+  Partial { ..higher, level: higher.level * beating_share(lowest) }
 }
 
 // The note's halves beat in full if it rings about as long as a gong, and is no deeper than this.
@@ -225,27 +256,16 @@ fn beating_share(lowest: Partial) -> F64 {
   ring * ring * height * height
 }
 
-// The lower half takes over what the higher gives up, with its longer ring. So the note starts as
-// loud as it did, and rings about as long as the guest list says.
-fn joined(lowest: Partial, higher: Partial) -> Partial {
-  claim identical(result.pitch, lowest.pitch)
-  claim if rings(lowest) { not exceeds(lowest, result) }
+fn focused_overtone(lowest: Partial, overtone: Partial) -> Partial {
+  claim identical(result.pitch, overtone.pitch)
+  claim if rings(lowest) { not exceeds(result, overtone) }
 
-  given = higher.level.abs() * (1.0 - beating_share(lowest))
-  level = lowest.level + given
-
-  // Over the whole twang, a level adds up to its start divided by its decay.
-  stretch = (lowest.level + given * lowest.decay / higher.decay) / level
-  Partial {
-    ..lowest,
-    level,
-    decay: if stretch > 1.0 { lowest.decay / stretch } else { lowest.decay },
-  }
+  limit = loudest_beside(lowest, overtone.pitch)
+  Partial { ..overtone, level: overtone.level.clamp(-limit, limit) }
 }
 
-// The pitch is promised from A2 up, for a note of a third of a second. Stopping a note that soon
-// blurs it about as much as this decay would.
-const a2_hertz = 110.0
+// The pitch is promised for a note of a third of a second. Stopping a note that soon blurs it about
+// as much as this decay would.
 const brief_note_decay = 15.0
 
 // An overtone may pull the peak by this share of its frequency, which is 5 cents.
@@ -258,6 +278,8 @@ fn loudest_beside(lowest: Partial, pitch: F64) -> F64 {
   most_pull * lowest.level * distance / (2.0 * blur * blur)
 }
 
+// ---- Step 5: the playable range ----
+
 // Partials above this are left out, since near half the sample rate they'd fold back as other
 // tones.
 const highest_hertz = 18_000.0
@@ -266,7 +288,7 @@ const highest_hertz = 18_000.0
 // swing, the strongest tone would flicker between 0 Hz and the note.
 const lowest_hertz = 3.0
 
-// Step 5 returns none for a partial that's too high to play, and raises one that's too low.
+// Returns none for a partial that's too high to play, and raises one that's too low.
 fn sine_in_range(partial: Partial, hertz: F64) -> Sine? {
   speed = max(tau * hertz * partial.pitch, tau * lowest_hertz)
   sine = Sine { speed, level: partial.level, decay: partial.decay }

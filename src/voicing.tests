@@ -115,26 +115,33 @@ test "a pile on every seat leaves the modes well inside their ranges" {
   expect_well_in_range(loads_of(piles))
 }
 
+fn note_half(pitch: F64, level: F64, decay: F64) -> Partial {
+  Partial { pitch, level, decay, is_overtone: false }
+}
+
+fn overtone(pitch: F64, level: F64, decay: F64) -> Partial {
+  Partial { pitch, level, decay, is_overtone: true }
+}
+
 // The proof is that overtones are turned down far enough, which silence would be too.
 test "an overtone is turned down only as far as it has to be" {
-  lowest = Partial { pitch: 1.0, level: 1.0, decay: 3.0 }
-  expect kept_under(lowest, [
-    Partial { pitch: 3.0, level: 1.0, decay: 1.0 },
-    Partial { pitch: 3.4, level: -0.5, decay: 5.0 },
-    Partial { pitch: 4.0, level: -0.7, decay: 4.0 },
+  lowest = note_half(pitch: 1.0, level: 1.0, decay: 3.0)
+  expect limited_overtones(lowest, [
+    overtone(pitch: 3.0, level: 1.0, decay: 1.0),
+    overtone(pitch: 3.4, level: -0.5, decay: 5.0),
+    overtone(pitch: 4.0, level: -0.7, decay: 4.0),
   ])
     == [
-      Partial { pitch: 3.0, level: 0.5, decay: 4.0 },
-      Partial { pitch: 3.4, level: -0.25, decay: 5.0 },
-      Partial { pitch: 4.0, level: -0.7, decay: 4.0 },
+      overtone(pitch: 3.0, level: 0.5, decay: 4.0),
+      overtone(pitch: 3.4, level: -0.25, decay: 5.0),
+      overtone(pitch: 4.0, level: -0.7, decay: 4.0),
     ]
 }
 
 test "the note's higher half is turned down only as far as it has to be, and keeps its ring" {
-  lowest = Partial { pitch: 1.0, level: 1.0, decay: 4.0 }
+  lowest = note_half(pitch: 1.0, level: 1.0, decay: 4.0)
   (level, decay, kept) = each((0.7, 4.0, 0.7), (1.5, 5.0, 0.8), (0.7, 2.0, 0.4))
-  expect kept_weaker(lowest, Partial { pitch: 1.1, level, decay })
-    == Partial { pitch: 1.1, level: kept, decay }
+  expect limited_higher_half(lowest, note_half(1.1, level, decay)) == note_half(1.1, kept, decay)
 }
 
 // The proofs let the note's higher half off the overtones' limits, since it's so near the lower.
@@ -161,9 +168,9 @@ test "a thud's lower half takes over from its higher, and its overtones are left
 }
 
 test "an overtone close to a deep thud is turned down, but not silenced, and keeps its phase" {
-  lowest = Partial { pitch: 0.3, level: 1.0, decay: 40.0 }
-  overtone = Partial { pitch: 0.5, level: -0.4, decay: 60.0, is_overtone: true }
-  expect focused([lowest, overtone])[1].level.is_near(-0.038, 0.001)
+  lowest = note_half(pitch: 0.3, level: 1.0, decay: 40.0)
+  close = overtone(pitch: 0.5, level: -0.4, decay: 60.0)
+  expect focused([lowest, close])[1].level.is_near(-0.038, 0.001)
 }
 
 // The guest list goes by the partials before they're put in focus.

@@ -19,6 +19,30 @@ spec fn are_tame(partials: [Partial]) -> Bool {
 
 spec fn is_in_band(base: F64, partial: Partial) -> Bool { base <= partial.pitch <= 1.16 * base }
 
+proof fn limits_are_met(lowest: Partial, raw: [Partial], kept: [Partial]) {
+  require is_audible(lowest), is_tame(lowest), are_tame(raw), kept.size == raw.size
+  require every at in 0..raw.size {
+    share = share_of(level_near(raw[at], raw), 0.75 * lowest.level)
+    identical(kept[at].pitch, raw[at].pitch)
+      and identical(kept[at].level, raw[at].level * share)
+      and 4.0 / 3.0 * lowest.decay <= kept[at].decay <= 2e9
+  }
+
+  claim are_under(kept, lowest)
+  claim every one in kept { is_weaker(one, lowest) }
+
+  limit = 0.75 * lowest.level
+  prove every base in kept { level_from(base.pitch, kept) <= limit + 1e-9 } by {
+    band_stays_under(raw, kept, base.pitch, limit)
+  }
+
+  prove every at in 0..kept.size { kept[at].level.abs() <= limit + 1e-9 } by {
+    one_stays_under(raw, at, limit)
+  }
+
+  prove every one in kept { is_weaker(one, lowest) } by { under_is_weaker(one, lowest) }
+}
+
 // Each member of a band counts all the others as its neighbors, so it's turned down at least as far
 // as the whole band has to be.
 proof fn band_stays_under(raw: [Partial], kept: [Partial], base: F64, limit: F64) {
