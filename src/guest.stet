@@ -103,8 +103,9 @@ pub fn parse(text: Str) -> Guest {
   if written_seat is some(digits) { seat = parse_seat(digits) }
   for detail in parts[1..] {
     match detail.trim().cut('=') {
-      ("weight", some(digits)) => grams = parse_grams(digits)
-      ("softness", some(digits)) => softness = parse_softness(digits)
+      ("weight", some(digits)) => grams = parse_number(digits, n => Grams.of(n), :bad_weight)
+      ("softness", some(digits)) =>
+        softness = parse_number(digits, n => Softness.of(n), :bad_softness)
       else => fail GuestError.bad_detail(detail)
     }
   }
@@ -118,17 +119,9 @@ pub fn parse(text: Str) -> Guest {
 // Two names match if their keys are equal.
 pub fn key_of(name: Str) -> Text { name.lower_ascii().replace(" ", "_").replace("-", "_") }
 
-pub fn parse_seat(digits: Str) -> Seat {
-  if digits.trim().to_int() is some(n) and Seat.of(n) is some(seat) { return seat }
-  fail GuestError.bad_seat
-}
+pub fn parse_seat(digits: Str) -> Seat { parse_number(digits, n => Seat.of(n), :bad_seat) }
 
-fn parse_grams(digits: Str) -> Grams {
-  if digits.trim().to_int() is some(n) and Grams.of(n) is some(grams) { return grams }
-  fail GuestError.bad_weight
-}
-
-fn parse_softness(digits: Str) -> Softness {
-  if digits.trim().to_int() is some(n) and Softness.of(n) is some(softness) { return softness }
-  fail GuestError.bad_softness
+fn parse_number<T>(digits: Str, in_range: fn(Int) -> T?, take error: GuestError) -> T {
+  if digits.trim().to_int() is some(n) and in_range(n) is some(number) { return number }
+  fail error
 }

@@ -57,27 +57,24 @@ fn lines_of(scene: Scene, guests: [Guest]) -> List<Text> {
   }
 
   loads = scene.loads()
-  heard = timbre.of(voicing.partials(loads))
-  match scene.event {
-    :opening => ["She calls dinner.", "{picture([])}  {description(heard)}"]
-    :arrival(who, _) => [
-      "Enter {introduction(guests[who])}.",
-      "Inedible: {guests[who].excuse}.",
-      "{picture(loads)}  {description(heard)}",
-    ]
+  news: List<Text> = match scene.event {
+    :opening => ["She calls dinner."]
+    :arrival(who, _) => ["Enter {introduction(guests[who])}.", "Inedible: {guests[who].excuse}."]
     :departure(who) => {
       action = if loads.is_empty() { "She waits, and calls dinner." } else { "She tries a note." }
-
-      ["Exit {guests[who].name}. {action}", "{picture(loads)}  {description(heard)}"]
+      ["Exit {guests[who].name}. {action}"]
     }
     :move(who, route) => {
       verb = if route.is_creep { "creeps" } else { "moves" }
-      [
-        "Now {guests[who].name} {verb} from seat {route.from} to {route.to}.",
-        "{picture(loads)}  {description(heard)}",
-      ]
+      ["Now {guests[who].name} {verb} from seat {route.from} to {route.to}."]
     }
   }
+
+  news + [stalk_line(loads)]
+}
+
+fn stalk_line(loads: [Load]) -> Text {
+  "{picture(loads)}  {description(timbre.of(voicing.partials(loads)))}"
 }
 
 fn introduction(guest: Guest) -> Text {

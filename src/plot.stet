@@ -72,16 +72,13 @@ pub fn Plot.is_aboard(self, who: Size) -> Bool { who < @places.size and @places[
 pub fn Plot.enter(edit self, take guest: Guest, pause: Size? = none, tempo: Tempo? = none) {
   cue = Cue { event: :arrival(@guests.size, guest.load), pause, tempo }
   @guests.push(guest)
-  follow(edit @places, cue.event)
-  @cues.push(cue)
+  add_cue(edit @cues, edit @places, cue)
 }
 
 pub fn Plot.exit(edit self, who: Size, pause: Size? = none) {
   require @is_aboard(who)
 
-  cue = Cue { event: :departure(who), pause }
-  follow(edit @places, cue.event)
-  @cues.push(cue)
+  add_cue(edit @cues, edit @places, Cue { event: :departure(who), pause })
 }
 
 pub fn Plot.move(
@@ -96,8 +93,13 @@ pub fn Plot.move(
 
   load = @places[who] else panic("the guest is aboard")
   cue = Cue { event: :move(who, Route { from: load.seat, to, is_creep }), pause, tempo }
-  follow(edit @places, cue.event)
-  @cues.push(cue)
+  add_cue(edit @cues, edit @places, cue)
+}
+
+// It takes fields and not the plot, since a plot's claims don't hold halfway through an arrival.
+fn add_cue(edit cues: List<Cue>, edit places: Places, cue: Cue) {
+  follow(edit places, cue.event)
+  cues.push(cue)
 }
 
 // Those still aboard leave, earliest first.
