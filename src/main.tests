@@ -101,33 +101,18 @@ test "a sea cucumber that joins a soft guest near the root doesn't lift the thud
   })
 }
 
-const usual_list: [u8] = embed "../test/guest_list.txt"
-
 test "with no options, the regulars come and none is edible" with scenarios {
-  with_tool(() => {
-    expect run_command("") == CommandResult { stdout: usual_list.utf8_lossy() }
-  })
+  with_tool(() => { expect run_command("") == listing("regulars") })
 }
-
-const soft_guest_lists: [u8] = embed "../test/soft_guest_lists.txt"
 
 test "a soft guest is listed as a thud, even at a seat that an overtone leaves still"
     with scenarios {
   with_tool(() => {
-    var lists = ""
-    for arguments in [
-      "-t A2 -g sea-cucumber@59",
-      "-g sponge",
-      "-t A2 -g sea-pig@69",
-      "-t 'C3 E3 G3 -' --tempo 120 -g hagfish@83",
-      "-t A2 -g sea-cucumber@41",
-    ] {
-      ran = run_command(arguments)
-      expect ran.exit_code == 0
-      lists.add(ran.stdout)
-    }
-
-    expect lists == soft_guest_lists.utf8_lossy()
+    expect run_command("-t A2 -g sea-cucumber@59") == listing("sea_cucumber_at_59")
+    expect run_command("-t A2 -g sea-cucumber@41") == listing("sea_cucumber_at_41")
+    expect run_command("-g sponge") == listing("sponge")
+    expect run_command("-t A2 -g sea-pig@69") == listing("sea_pig_at_69")
+    expect run_command("-t 'C3 E3 G3 -' --tempo 120 -g hagfish@83") == listing("hagfish_at_83")
   })
 }
 
@@ -159,14 +144,12 @@ fn run_script(script: Str, arguments: Str = "") -> CommandResult {
   run_command("--script evening.txt {arguments}")
 }
 
-const namesakes_list: [u8] = embed "../test/namesakes_list.txt"
-
 test "a script sends one guest away, and the rest leave when it ends" with scenarios {
   with_tool(() => {
     expect run_script(
       "enter limpet\nenter limpet\nenter sea cucumber\nexit Sea_Cucumber\n",
       "-t A2",
-    ) == CommandResult { stdout: namesakes_list.utf8_lossy() }
+    ) == listing("namesakes")
   })
 }
 
@@ -216,8 +199,6 @@ test "a script that's wrong, too long or can't be read writes nothing" with scen
   })
 }
 
-const encore_list: [u8] = embed "../test/encore_list.txt"
-
 test "the crab leaves, and comes back after a long pause" with scenarios {
   script = """
     # The crab won't take a hint.
@@ -231,9 +212,7 @@ test "the crab leaves, and comes back after a long pause" with scenarios {
     enter sea-cucumber
 
     """
-  with_tool(() => {
-    expect run_script(script) == CommandResult { stdout: encore_list.utf8_lossy() }
-  })
+  with_tool(() => { expect run_script(script) == listing("encore") })
 }
 
 test "a guest who is moved sounds like one who entered there" with scenarios {
@@ -252,58 +231,44 @@ test "a guest who is moved sounds like one who entered there" with scenarios {
   })
 }
 
-const creep_lists: [u8] = embed "../test/creep_lists.txt"
-
 test "moves and creeps are listed, under the names that the guests came with" with scenarios {
+  alone = "enter crab\ncreep crab@20\npause 0.1\nmove crab@100\npause 12\nexit crab\n"
+  in_company = """
+    enter crab@30
+    enter Aunt Maud@60,weight=20,softness=10
+    enter crab@90,weight=10
+    move CRAB@95
+    creep aunt-maud@60
+    exit crab
+    move crab@10
+    """
   with_tool(() => {
-    alone = run_script(
-      "enter crab\ncreep crab@20\npause 0.1\nmove crab@100\npause 12\nexit crab\n",
-      "-t 'A2 - E3 . A3' --tempo 120",
-    )
-    script = """
-      enter crab@30
-      enter Aunt Maud@60,weight=20,softness=10
-      enter crab@90,weight=10
-      move CRAB@95
-      creep aunt-maud@60
-      exit crab
-      move crab@10
-      """
-    together = run_command("--script - -t 'A2 E3'", input: script)
-    expect alone.exit_code == 0 and together.exit_code == 0
-    expect alone.stdout + together.stdout == creep_lists.utf8_lossy()
+    expect run_script(alone, "-t 'A2 - E3 . A3' --tempo 120") == listing("creep_alone")
+    expect run_command("--script - -t 'A2 E3'", input: in_company) == listing("creep_in_company")
   })
 }
 
-const tempo_lists: [u8] = embed "../test/tempo_lists.txt"
-
 test "a tempo moves the times in the list, and has no entry of its own" with scenarios {
-  with_tool(() => {
-    script = """
-      # She panics, and then loses heart.
-      enter limpet
-      tempo 360
-      enter crab
-      enter barnacle
-      tempo 70
-      enter sea-cucumber
-      tempo 180
-      move crab@20
+  frantic = """
+    # She panics, and then loses heart.
+    enter limpet
+    tempo 360
+    enter crab
+    enter barnacle
+    tempo 70
+    enter sea-cucumber
+    tempo 180
+    move crab@20
 
-      """
-    frantic = run_script(script)
-    slow_creep = run_script(
-      "enter crab\npause 3\ntempo 20\ncreep crab@20\n"
-        + "tempo 1000\nmove crab@100\ntempo 120\nenter limpet\n",
-      "-t 'A2 - E3 . A3' --tempo 120",
-    )
-    dragging = run_command(
-      "--script - -t 'A2 E3'",
-      input: "tempo 500\ntempo 30\nenter limpet\nenter crab\n"
-        + "exit crab\nmove limpet@95\ntempo 180\nenter urchin",
-    )
-    expect frantic.exit_code == 0 and slow_creep.exit_code == 0 and dragging.exit_code == 0
-    expect frantic.stdout + slow_creep.stdout + dragging.stdout == tempo_lists.utf8_lossy()
+    """
+  slow_creep = "enter crab\npause 3\ntempo 20\ncreep crab@20\n"
+    + "tempo 1000\nmove crab@100\ntempo 120\nenter limpet\n"
+  dragging = "tempo 500\ntempo 30\nenter limpet\nenter crab\n"
+    + "exit crab\nmove limpet@95\ntempo 180\nenter urchin"
+  with_tool(() => {
+    expect run_script(frantic) == listing("tempo_frantic")
+    expect run_script(slow_creep, "-t 'A2 - E3 . A3' --tempo 120") == listing("tempo_slow_creep")
+    expect run_command("--script - -t 'A2 E3'", input: dragging) == listing("tempo_dragging")
   })
 }
 
@@ -352,43 +317,37 @@ test "the sound isn't saved over the script, even one with a mistake" with scena
 
 test "a script whose lines end in CR is followed" with scenarios {
   with_tool(() => {
-    crab = run_command("--script - -o a.wav", input: "# evening\renter crab\r")
-    expect crab.stdout.contains("Enter crab") and crab == run_command("-g crab -o b.wav")
+    expect run_command("--script - -o a.wav", input: "# evening\renter crab\r")
+      == listing("line_ends_cr")
+    expect run_command("-g crab -o b.wav") == listing("line_ends_cr")
     expect read_file_bytes("a.wav") == read_file_bytes("b.wav")
+  })
+}
 
-    mixed = "enter limpet\rpause 2\r\n# He is slow.\rtempo 90\nenter crab\r\rexit limpet"
-    plain = "enter limpet\npause 2\ntempo 90\nenter crab\nexit limpet"
-    expect run_script(mixed, "-t 'A2 E3' -o a.wav") == run_script(plain, "-t 'A2 E3' -o b.wav")
+test "a script with all three kinds of line end is followed, and its lines are counted"
+    with scenarios {
+  mixed = "enter limpet\rpause 2\r\n# He is slow.\rtempo 90\nenter crab\r\rexit limpet"
+  plain = "enter limpet\npause 2\ntempo 90\nenter crab\nexit limpet"
+  with_tool(() => {
+    expect run_script(mixed, "-t 'A2 E3' -o a.wav") == listing("line_ends_mixed")
+    expect run_script(plain, "-t 'A2 E3' -o b.wav") == listing("line_ends_mixed")
     expect read_file_bytes("a.wav") == read_file_bytes("b.wav")
 
     expect run_script("# evening\r\nenter crab\r\rexit crab\ndance\r").stderr.contains("line 5:")
   })
 }
 
-const thud_lists: [u8] = embed "../test/thud_lists.txt"
-
 test "a thud that's put in focus keeps its verdict and its ring in the list" with scenarios {
   with_tool(() => {
-    crab = run_command("-t A2 -g crab@13,weight=334,softness=48 -g sea-cucumber@8,weight=188")
-    pig = run_command("-t A3 -g sea-pig@26 -g sea-cucumber@9")
-    expect crab.exit_code == 0 and pig.exit_code == 0
-    expect crab.stdout + pig.stdout == thud_lists.utf8_lossy()
+    expect run_command("-t A2 -g crab@13,weight=334,softness=48 -g sea-cucumber@8,weight=188")
+      == listing("soft_crab_by_root")
+    expect run_command("-t A3 -g sea-pig@26 -g sea-cucumber@9") == listing("sea_pig_by_root")
   })
 }
 
-const line_end_lists: [u8] = embed "../test/line_end_lists.txt"
-
-test "scripts are listed in full, with line ends of LF, of CR and of all three kinds"
-    with scenarios {
+test "a script whose lines end in LF is followed" with scenarios {
   with_tool(() => {
-    lf = run_script("enter limpet\nenter crab\nexit limpet\n", "-t A2")
-    cr = run_command("--script -", input: "# evening\renter crab\r")
-    mixed = run_script(
-      "enter limpet\rpause 2\r\n# He is slow.\rtempo 90\nenter crab\r\rexit limpet",
-      "-t 'A2 E3'",
-    )
-    expect lf.exit_code == 0 and cr.exit_code == 0 and mixed.exit_code == 0
-    expect lf.stdout + cr.stdout + mixed.stdout == line_end_lists.utf8_lossy()
+    expect run_script("enter limpet\nenter crab\nexit limpet\n", "-t A2") == listing("line_ends_lf")
   })
 }
 

@@ -3,25 +3,6 @@ NOBODY EDIBLE CAME
  0:00  She calls dinner.
        ><(((">--------------------*  lovely: in tune, rings 2.2 s
 
- 0:03  Enter crab (70 g, softness 0), taking seat 88.
-       Inedible: armored, and pinches going down.
-       ><(((">-----------------O--*  a gong: 7 semitones flat, rings 4.5 s
-
- 0:08  Now crab creeps from seat 88 to 20.
-       ><(((">---O----------------*  a clang: 1 semitone flat, rings 2.6 s
-
- 0:12  Now crab moves from seat 20 to 100.
-       ><(((">-------------------O*  a gong: 8 semitones flat, rings 4.8 s
-
- 0:15  Exit crab. She waits, and calls dinner.
-       ><(((">--------------------*  lovely: in tune, rings 2.2 s
-
- 0:31  Guests: 1. Edible: 0.
-NOBODY EDIBLE CAME
-
- 0:00  She calls dinner.
-       ><(((">--------------------*  lovely: in tune, rings 2.2 s
-
  0:01  Enter crab (70 g, softness 0), taking seat 30.
        Inedible: armored, and pinches going down.
        ><(((">-----O--------------*  a gong: 2 semitones flat, rings 3.0 s
