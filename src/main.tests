@@ -12,9 +12,9 @@ fn refusal(message: Str) -> CommandResult {
 test "the recording is as long as its header says" with scenarios {
   with_tool(() => {
     expect run_command("--tune 'A2 . C3' --tempo 600").exit_code == 0
-    file = read_file_bytes("dinner.wav") else panic("it was just written")
+    file = saved("dinner.wav")
     expect file.starts_with("RIFF") and Int(file.le32(4) else 0) == file.size - 8
-    expect Int(file.le32(40) else 0) == file.size - 44
+    expect Int(file.le32(40) else 0) == file.size - header_size
   })
 }
 
@@ -42,18 +42,36 @@ test "a file that can't be written is reported" with scenarios {
   })
 }
 
+fn saved(name: Str) -> List<u8> { read_file_bytes(name) else panic("it was just written") }
+
 fn recording_of(arguments: Str) -> List<u8> {
   expect run_command("{arguments} -o a.wav").exit_code == 0
-  read_file_bytes("a.wav") else panic("it was just written")
+  saved("a.wav")
+}
+
+// Places in a recording are counted in bytes. They're worked out from the rules, and not by the
+// code.
+const header_size = 44
+const second = 2 * 44_100
+const opening_pause = second / 5
+const move_pause = second / 2
+const bare_stalk_pause = 3 * second / 2
+const opening_start = header_size + opening_pause
+
+fn arrival_pause(grams: Int) -> Int { second / 2 + grams.isqrt() * second / 20 }
+
+// The tune's end gets a second more.
+fn tune_size(beats: Int, tempo: Int = 180) -> Int { beats * 60 * second / tempo + second }
+
+fn opening_of(file: [u8], beats: Int, tempo: Int) -> List<u8> {
+  copy file[opening_start..][..tune_size(beats, tempo)]
 }
 
 test "when all have left, the opening returns exactly" with scenarios {
   guests = each("", "-g limpet", "-g sponge@1,weight=500 -g crab@100 -g crab@100")
   with_tool(() => {
     file = recording_of("--tune 'A2 . C3' --tempo 600 {guests}")
-
-    // After the header and a pause of 0.2 s come three beats, and a second for the last to ring.
-    opening = file[44 + 2 * 8820..][..2 * (3 * 4410 + 44_100)]
+    opening = opening_of(file, beats: 3, tempo: 600)
     expect opening.count(byte => byte != 0) > 90_000
     expect file.ends_with(opening)
   })
@@ -64,7 +82,7 @@ test "whoever came, the saved file ends with the opening" (loads: OneToFourLoads
   guests = loads.map(load => "-g Maud@{load.seat},weight={load.grams},softness={load.softness}")
   with_tool(() => {
     file = recording_of("--tune A2 --tempo 1000 {guests.join(" ")}")
-    opening = file[44 + 2 * 8820..][..2 * (2646 + 44_100)]
+    opening = opening_of(file, beats: 1, tempo: 1000)
     expect opening.count(byte => byte != 0) > 85_000
     expect file.size > 3 * opening.size and file.ends_with(opening)
   })
@@ -80,24 +98,26 @@ test "a guest's weight, softness and seat change the sound, and its name doesn't
   })
 }
 
-// The strongest tone of the one twang that a recording has at this sample.
+// The strongest tone of a tune of one note, which starts at this byte.
 fn hertz_at(file: [u8], start: Int) -> F64 {
-  bytes = file[44 + 2 * start..][..2 * (14_700 + 44_100)]
+  bytes = file[start..][..tune_size(beats: 1)]
   listener.strongest_hertz(List.filled_by(bytes.size / 2, at => {
     i16.wrap(bytes.le16(2 * at) else panic("a sample has two bytes"))
   }))
 }
 
 test "a sea cucumber that joins a soft guest near the root doesn't lift the thud" with scenarios {
-  (arguments, first, second) = each(
-    ("-t A2 -g crab@13,weight=500,softness=55 -g sea-cucumber@7", 138_180, 241_080),
-    ("-t A2 -g crab@13,weight=334,softness=48 -g sea-cucumber@8,weight=188", 129_360, 238_875),
-    ("-t A3 -g sea-pig@26 -g sea-cucumber@9", 116_130, 219_030),
-    ("-t G6 -g crab@11,weight=300,softness=47 -g sea-cucumber@3", 127_155, 230_055),
+  (note, soft, cucumber) = each(
+    ("A2", "crab@13,weight=500,softness=55", "sea-cucumber@7"),
+    ("A2", "crab@13,weight=334,softness=48", "sea-cucumber@8,weight=188"),
+    ("A3", "sea-pig@26", "sea-cucumber@9"),
+    ("G6", "crab@11,weight=300,softness=47", "sea-cucumber@3"),
   )
+  before = opening_start + tune_size(beats: 1) + arrival_pause(guest.parse(soft).load.grams)
+  after = before + tune_size(beats: 1) + arrival_pause(guest.parse(cucumber).load.grams)
   with_tool(() => {
-    file = recording_of(arguments)
-    expect hertz_at(file, second) <= hertz_at(file, first)
+    file = recording_of("-t {note} -g {soft} -g {cucumber}")
+    expect hertz_at(file, after) <= hertz_at(file, before)
   })
 }
 
@@ -177,7 +197,7 @@ test "a script of arrivals is the same as those guests by --guest" (loads: OneTo
     script = "enter {guests.join("\nenter ")}"
     expect chosen.exit_code == 0
     expect run_command("-t A2 --tempo 1000 -o b.wav --script -", input: script) == chosen
-    expect read_file_bytes("a.wav") == read_file_bytes("b.wav")
+    expect saved("a.wav") == saved("b.wav")
   })
 }
 
@@ -223,11 +243,11 @@ test "a guest who is moved sounds like one who entered there" with scenarios {
       " 0:03  Now crab moves from seat 88 to 20.\n       ><(((\">---O----------------*  a clang"
     )
 
-    // Both end with the crab's twang, a wait of 1.5 s and the opening.
-    moved = read_file_bytes("b.wav") else panic("it was just written")
-    twang_size = 2 * (14_700 + 44_100)
-    expect moved.ends_with(entered.last_items(2 * twang_size + 2 * 66_150))
-    expect moved.size == entered.size + 2 * 22_050 + twang_size
+    // Both end with the crab's twang, a wait and the opening.
+    moved = saved("b.wav")
+    twang_size = tune_size(beats: 1)
+    expect moved.ends_with(entered.last_items(twang_size + bare_stalk_pause + twang_size))
+    expect moved.size == entered.size + move_pause + twang_size
   })
 }
 
@@ -291,15 +311,16 @@ test "a script whose tempos are wrong, or make it too long, writes nothing" with
 test "a bare stalk plays the opening at any tempo, which then goes on" with scenarios {
   with_tool(() => {
     write_file("evening.txt", "tempo 150\nenter crab\nexit crab\nenter crab")
-    directed = recording_of("-t 'A2 - . C3' --tempo 600 --script evening.txt")[44..]
-    quick = recording_of("-t 'A2 - . C3' --tempo 600 -g crab")[44..]
-    slow = recording_of("-t 'A2 - . C3' --tempo 150 -g crab")[44..]
+    directed = recording_of("-t 'A2 - . C3' --tempo 600 --script evening.txt")
+    quick = recording_of("-t 'A2 - . C3' --tempo 600 -g crab")
+    slow = recording_of("-t 'A2 - . C3' --tempo 150 -g crab")
 
     // The visit is the crab's pause, his tune and the wait after he has gone.
-    slow_size = 2 * (4 * 17_640 + 44_100)
-    visit = slow[2 * 8820 + slow_size..slow.size - slow_size]
-    opening = quick[2 * 8820..][..2 * (4 * 4410 + 44_100)]
-    expect directed == concat([quick[..2 * 8820], opening, visit, opening, visit, opening])
+    slow_size = tune_size(beats: 4, tempo: 150)
+    visit = slow[opening_start + slow_size..slow.size - slow_size]
+    opening = opening_of(quick, beats: 4, tempo: 600)
+    silence = quick[header_size..opening_start]
+    expect directed[header_size..] == concat([silence, opening, visit, opening, visit, opening])
   })
 }
 
@@ -320,7 +341,7 @@ test "a script whose lines end in CR is followed" with scenarios {
     expect run_command("--script - -o a.wav", input: "# evening\renter crab\r")
       == listing("line_ends_cr")
     expect run_command("-g crab -o b.wav") == listing("line_ends_cr")
-    expect read_file_bytes("a.wav") == read_file_bytes("b.wav")
+    expect saved("a.wav") == saved("b.wav")
   })
 }
 
@@ -331,7 +352,7 @@ test "a script with all three kinds of line end is followed, and its lines are c
   with_tool(() => {
     expect run_script(mixed, "-t 'A2 E3' -o a.wav") == listing("line_ends_mixed")
     expect run_script(plain, "-t 'A2 E3' -o b.wav") == listing("line_ends_mixed")
-    expect read_file_bytes("a.wav") == read_file_bytes("b.wav")
+    expect saved("a.wav") == saved("b.wav")
 
     expect run_script("# evening\r\nenter crab\r\rexit crab\ndance\r").stderr.contains("line 5:")
   })
