@@ -5,41 +5,22 @@ import ./listener
 
 fn with_tool(scene: fn()) { scenarios.run(main, autostart: false, scene) }
 
+fn run_script(script: Str, arguments: Str = "") -> CommandResult {
+  write_file("evening.txt", script)
+  run_command("--script evening.txt {arguments}")
+}
+
+const expected_lists = embed "../test/lists/"
+
+// A run that succeeds, and prints test/lists/NAME.txt.
+fn listing(name: Str) -> CommandResult {
+  (_, page) = expected_lists.first_where(((file, _)) => file == "{name}.txt")
+    else panic("there's no such list")
+  CommandResult { stdout: page.utf8_lossy() }
+}
+
 fn refusal(message: Str) -> CommandResult {
   CommandResult { exit_code: 2, stderr: "anglerfish: {message}\n" }
-}
-
-test "the recording is as long as its header says" with scenarios {
-  with_tool(() => {
-    expect run_command("--tune 'A2 . C3' --tempo 600").exit_code == 0
-    file = saved("dinner.wav")
-    expect file.starts_with("RIFF") and Int(file.le32(4) else 0) == file.size - 8
-    expect Int(file.le32(40) else 0) == file.size - header_size
-  })
-}
-
-test "a mistake is explained, and nothing is written" with scenarios {
-  with_tool(() => {
-    expect run_command("--tune '. A2'") == refusal("a tune has to begin with a note, such as A2")
-    expect run_command("--tune 'A2 H2'")
-      == refusal("'H2' isn't a note from C1 to B6 (such as F#3 or Bb2), a - or a .")
-    expect run_command("-g crab@0")
-      == refusal("a seat is a whole number from 1 (the root) to 100 (the tip)")
-    expect run_command("-g crob").stderr.contains("or ask one of: limpet, barnacle, brittle-star")
-    expect run_command("--tempo 0").exit_code == 2
-    expect run_command("--tempo 20 --tune 'A2{" -".repeat(17_000)}'")
-      == refusal("that's over 13 hours, which is more than a WAV file holds")
-    expect read_file_bytes("dinner.wav") is none
-  })
-}
-
-test "a file that can't be written is reported" with scenarios {
-  with_tool(() => {
-    expect run_command("--tune A2 -o nowhere/a.wav") == CommandResult {
-      exit_code: 1,
-      stderr: "anglerfish: \"nowhere/a.wav\": no such file or folder\n",
-    }
-  })
 }
 
 fn saved(name: Str) -> List<u8> { read_file_bytes(name) else panic("it was just written") }
@@ -65,6 +46,25 @@ fn tune_size(beats: Int, tempo: Int = 180) -> Int { beats * 60 * second / tempo 
 
 fn opening_of(file: [u8], beats: Int, tempo: Int) -> List<u8> {
   copy file[opening_start..][..tune_size(beats, tempo)]
+}
+
+// The strongest tone of a tune of one note, which starts at this byte.
+fn hertz_at(file: [u8], start: Int) -> F64 {
+  bytes = file[start..][..tune_size(beats: 1)]
+  listener.strongest_hertz(List.filled_by(bytes.size / 2, at => {
+    i16.wrap(bytes.le16(2 * at) else panic("a sample has two bytes"))
+  }))
+}
+
+// ---- The recording ----
+
+test "the recording is as long as its header says" with scenarios {
+  with_tool(() => {
+    expect run_command("--tune 'A2 . C3' --tempo 600").exit_code == 0
+    file = saved("dinner.wav")
+    expect file.starts_with("RIFF") and Int(file.le32(4) else 0) == file.size - 8
+    expect Int(file.le32(40) else 0) == file.size - header_size
+  })
 }
 
 test "when all have left, the opening returns exactly" with scenarios {
@@ -98,14 +98,6 @@ test "a guest's weight, softness and seat change the sound, and its name doesn't
   })
 }
 
-// The strongest tone of a tune of one note, which starts at this byte.
-fn hertz_at(file: [u8], start: Int) -> F64 {
-  bytes = file[start..][..tune_size(beats: 1)]
-  listener.strongest_hertz(List.filled_by(bytes.size / 2, at => {
-    i16.wrap(bytes.le16(2 * at) else panic("a sample has two bytes"))
-  }))
-}
-
 test "a sea cucumber that joins a soft guest near the root doesn't lift the thud" with scenarios {
   (note, soft, cucumber) = each(
     ("A2", "crab@13,weight=500,softness=55", "sea-cucumber@7"),
@@ -121,19 +113,10 @@ test "a sea cucumber that joins a soft guest near the root doesn't lift the thud
   })
 }
 
+// ---- The guest list ----
+
 test "with no options, the regulars come and none is edible" with scenarios {
   with_tool(() => { expect run_command("") == listing("regulars") })
-}
-
-test "a soft guest is listed as a thud, even at a seat that an overtone leaves still"
-    with scenarios {
-  with_tool(() => {
-    expect run_command("-t A2 -g sea-cucumber@59") == listing("sea_cucumber_at_59")
-    expect run_command("-t A2 -g sea-cucumber@41") == listing("sea_cucumber_at_41")
-    expect run_command("-g sponge") == listing("sponge")
-    expect run_command("-t A2 -g sea-pig@69") == listing("sea_pig_at_69")
-    expect run_command("-t 'C3 E3 G3 -' --tempo 120 -g hagfish@83") == listing("hagfish_at_83")
-  })
 }
 
 test "chosen guests are listed in order, each as inedible" with scenarios {
@@ -149,6 +132,53 @@ test "chosen guests are listed in order, each as inedible" with scenarios {
   })
 }
 
+test "a clang, a plunk and a stranger are listed" with scenarios {
+  guests = "-g crab@2 -g 'Aunt Maud@40,weight=12,softness=60' -g Brittle_Star@100,weight=19"
+  with_tool(() => {
+    expect run_command("-t 'Bb2 . - C#3 -' --tempo 97 {guests}") == listing("clang_and_plunk")
+  })
+}
+
+test "a soft guest is listed as a thud, even at a seat that an overtone leaves still"
+    with scenarios {
+  with_tool(() => {
+    expect run_command("-t A2 -g sea-cucumber@59") == listing("sea_cucumber_at_59")
+    expect run_command("-t A2 -g sea-cucumber@41") == listing("sea_cucumber_at_41")
+    expect run_command("-g sponge") == listing("sponge")
+    expect run_command("-t A2 -g sea-pig@69") == listing("sea_pig_at_69")
+    expect run_command("-t 'C3 E3 G3 -' --tempo 120 -g hagfish@83") == listing("hagfish_at_83")
+  })
+}
+
+test "a thud that's put in focus keeps its verdict and its ring in the list" with scenarios {
+  with_tool(() => {
+    expect run_command("-t A2 -g crab@13,weight=334,softness=48 -g sea-cucumber@8,weight=188")
+      == listing("soft_crab_by_root")
+    expect run_command("-t A3 -g sea-pig@26 -g sea-cucumber@9") == listing("sea_pig_by_root")
+  })
+}
+
+test "a heap of jelly is listed as a thud that rings longer as it deepens" with scenarios {
+  with_tool(() => {
+    expect run_command("-t A2" + " -g sea-cucumber@100,weight=500".repeat(4))
+      == listing("heap_of_jelly")
+  })
+}
+
+test "the list's times stay in line past ten minutes" with scenarios {
+  moves = "pause 60\nmove urchin@5\npause 59.99\nmove\turchin@45\n".repeat(5)
+  with_tool(() => {
+    expect run_script("\u{feff}tempo\t090\nenter urchin\n{moves}", "-t A2")
+      == listing("ten_minutes")
+  })
+}
+
+// ---- Seeds ----
+
+test "a seed's guests are listed" with scenarios {
+  with_tool(() => { expect run_command("--seed 7") == listing("seed_7") })
+}
+
 test "a seed always invites the same guests, and another seed invites others" with scenarios {
   with_tool(() => {
     first = recording_of("-t A2 --seed 7")
@@ -159,19 +189,7 @@ test "a seed always invites the same guests, and another seed invites others" wi
   })
 }
 
-fn run_script(script: Str, arguments: Str = "") -> CommandResult {
-  write_file("evening.txt", script)
-  run_command("--script evening.txt {arguments}")
-}
-
-test "a script sends one guest away, and the rest leave when it ends" with scenarios {
-  with_tool(() => {
-    expect run_script(
-      "enter limpet\nenter limpet\nenter sea cucumber\nexit Sea_Cucumber\n",
-      "-t A2",
-    ) == listing("namesakes")
-  })
-}
+// ---- A script's comings, goings and moves ----
 
 test "with no directions, she plays the opening alone" with scenarios {
   with_tool(() => {
@@ -201,21 +219,12 @@ test "a script of arrivals is the same as those guests by --guest" (loads: OneTo
   })
 }
 
-test "a script that's wrong, too long or can't be read writes nothing" with scenarios {
+test "a script sends one guest away, and the rest leave when it ends" with scenarios {
   with_tool(() => {
-    expect run_script("enter crab\n", each("--seed 7", "-g crab", "--seed 7 -g crab")) == refusal(
-      "--script chooses the guests, so it can't be used with --guest or --seed (see --help)"
-    )
-    expect run_script("enter crab\nexit limpet")
-      == refusal("line 2: nobody called 'limpet' is aboard")
-    expect run_script("enter crab\nexit crab\n".repeat(4000))
-      == refusal("that's over 13 hours, which is more than a WAV file holds")
-    expect run_command("--script missing.txt") == CommandResult {
-      exit_code: 1,
-      stderr: "anglerfish: \"missing.txt\": no such file or folder\n",
-    }
-
-    expect read_file_bytes("dinner.wav") is none
+    expect run_script(
+      "enter limpet\nenter limpet\nenter sea cucumber\nexit Sea_Cucumber\n",
+      "-t A2",
+    ) == listing("namesakes")
   })
 }
 
@@ -268,6 +277,8 @@ test "moves and creeps are listed, under the names that the guests came with" wi
   })
 }
 
+// ---- A script's tempos ----
+
 test "a tempo moves the times in the list, and has no entry of its own" with scenarios {
   frantic = """
     # She panics, and then loses heart.
@@ -292,22 +303,6 @@ test "a tempo moves the times in the list, and has no entry of its own" with sce
   })
 }
 
-test "a script whose tempos are wrong, or make it too long, writes nothing" with scenarios {
-  with_tool(() => {
-    expect run_script("enter crab\ntempo 1001\nenter limpet\n")
-      == refusal("line 2: a tempo is from 20 to 1000 beats a minute, written in digits alone")
-    expect run_script("enter crab\npause 2\ntempo 180\n# Nothing follows.\n")
-      == refusal("line 2: a pause can't end the script")
-    expect run_script("pause 1\ntempo 180\npause 2\nenter crab\n")
-      == refusal("line 3: a pause can't follow another")
-    expect run_script(
-      "enter limpet\ntempo 20\n" + "move limpet@50\n".repeat(60) + "tempo 1000\nmove limpet@70\n",
-      "-t 'A2{" .".repeat(299)}' --tempo 1000",
-    ) == refusal("that's over 13 hours, which is more than a WAV file holds")
-    expect read_file_bytes("dinner.wav") is none
-  })
-}
-
 test "a bare stalk plays the opening at any tempo, which then goes on" with scenarios {
   with_tool(() => {
     write_file("evening.txt", "tempo 150\nenter crab\nexit crab\nenter crab")
@@ -324,15 +319,11 @@ test "a bare stalk plays the opening at any tempo, which then goes on" with scen
   })
 }
 
-test "the sound isn't saved over the script, even one with a mistake" with scenarios {
-  (name, out) =
-    each(("evening.txt", "-o evening.txt"), ("evening.txt", "-o ./evening.txt"), ("dinner.wav", ""))
-  script = each("enter limpet\nenter crab\nexit limpet\n", "dance\n", "")
+// ---- A script's line ends ----
+
+test "a script whose lines end in LF is followed" with scenarios {
   with_tool(() => {
-    write_file(name, script)
-    ran = run_command("--script {name} -t A2 {out}")
-    expect read_file(name) == script
-    expect ran == refusal("the output would replace the script, so choose another with -o")
+    expect run_script("enter limpet\nenter crab\nexit limpet\n", "-t A2") == listing("line_ends_lf")
   })
 }
 
@@ -358,52 +349,75 @@ test "a script with all three kinds of line end is followed, and its lines are c
   })
 }
 
-test "a thud that's put in focus keeps its verdict and its ring in the list" with scenarios {
+// ---- Failures ----
+
+test "a mistake is explained, and nothing is written" with scenarios {
   with_tool(() => {
-    expect run_command("-t A2 -g crab@13,weight=334,softness=48 -g sea-cucumber@8,weight=188")
-      == listing("soft_crab_by_root")
-    expect run_command("-t A3 -g sea-pig@26 -g sea-cucumber@9") == listing("sea_pig_by_root")
+    expect run_command("--tune '. A2'") == refusal("a tune has to begin with a note, such as A2")
+    expect run_command("--tune 'A2 H2'")
+      == refusal("'H2' isn't a note from C1 to B6 (such as F#3 or Bb2), a - or a .")
+    expect run_command("-g crab@0")
+      == refusal("a seat is a whole number from 1 (the root) to 100 (the tip)")
+    expect run_command("-g crob").stderr.contains("or ask one of: limpet, barnacle, brittle-star")
+    expect run_command("--tempo 0").exit_code == 2
+    expect run_command("--tempo 20 --tune 'A2{" -".repeat(17_000)}'")
+      == refusal("that's over 13 hours, which is more than a WAV file holds")
+    expect read_file_bytes("dinner.wav") is none
   })
 }
 
-test "a script whose lines end in LF is followed" with scenarios {
+test "a script that's wrong, too long or can't be read writes nothing" with scenarios {
   with_tool(() => {
-    expect run_script("enter limpet\nenter crab\nexit limpet\n", "-t A2") == listing("line_ends_lf")
+    expect run_script("enter crab\n", each("--seed 7", "-g crab", "--seed 7 -g crab")) == refusal(
+      "--script chooses the guests, so it can't be used with --guest or --seed (see --help)"
+    )
+    expect run_script("enter crab\nexit limpet")
+      == refusal("line 2: nobody called 'limpet' is aboard")
+    expect run_script("enter crab\nexit crab\n".repeat(4000))
+      == refusal("that's over 13 hours, which is more than a WAV file holds")
+    expect run_command("--script missing.txt") == CommandResult {
+      exit_code: 1,
+      stderr: "anglerfish: \"missing.txt\": no such file or folder\n",
+    }
+
+    expect read_file_bytes("dinner.wav") is none
   })
 }
 
-const expected_lists = embed "../test/lists/"
-
-// A run that succeeds, and prints test/lists/NAME.txt.
-fn listing(name: Str) -> CommandResult {
-  (_, page) = expected_lists.first_where(((file, _)) => file == "{name}.txt")
-    else panic("there's no such list")
-  CommandResult { stdout: page.utf8_lossy() }
-}
-
-test "a seed's guests are listed" with scenarios {
-  with_tool(() => { expect run_command("--seed 7") == listing("seed_7") })
-}
-
-test "a clang, a plunk and a stranger are listed" with scenarios {
-  guests = "-g crab@2 -g 'Aunt Maud@40,weight=12,softness=60' -g Brittle_Star@100,weight=19"
+test "a script whose tempos are wrong, or make it too long, writes nothing" with scenarios {
   with_tool(() => {
-    expect run_command("-t 'Bb2 . - C#3 -' --tempo 97 {guests}") == listing("clang_and_plunk")
+    expect run_script("enter crab\ntempo 1001\nenter limpet\n")
+      == refusal("line 2: a tempo is from 20 to 1000 beats a minute, written in digits alone")
+    expect run_script("enter crab\npause 2\ntempo 180\n# Nothing follows.\n")
+      == refusal("line 2: a pause can't end the script")
+    expect run_script("pause 1\ntempo 180\npause 2\nenter crab\n")
+      == refusal("line 3: a pause can't follow another")
+    expect run_script(
+      "enter limpet\ntempo 20\n" + "move limpet@50\n".repeat(60) + "tempo 1000\nmove limpet@70\n",
+      "-t 'A2{" .".repeat(299)}' --tempo 1000",
+    ) == refusal("that's over 13 hours, which is more than a WAV file holds")
+    expect read_file_bytes("dinner.wav") is none
   })
 }
 
-test "a heap of jelly is listed as a thud that rings longer as it deepens" with scenarios {
+test "the sound isn't saved over the script, even one with a mistake" with scenarios {
+  (name, out) =
+    each(("evening.txt", "-o evening.txt"), ("evening.txt", "-o ./evening.txt"), ("dinner.wav", ""))
+  script = each("enter limpet\nenter crab\nexit limpet\n", "dance\n", "")
   with_tool(() => {
-    expect run_command("-t A2" + " -g sea-cucumber@100,weight=500".repeat(4))
-      == listing("heap_of_jelly")
+    write_file(name, script)
+    ran = run_command("--script {name} -t A2 {out}")
+    expect read_file(name) == script
+    expect ran == refusal("the output would replace the script, so choose another with -o")
   })
 }
 
-test "the list's times stay in line past ten minutes" with scenarios {
-  moves = "pause 60\nmove urchin@5\npause 59.99\nmove\turchin@45\n".repeat(5)
+test "a file that can't be written is reported" with scenarios {
   with_tool(() => {
-    expect run_script("\u{feff}tempo\t090\nenter urchin\n{moves}", "-t A2")
-      == listing("ten_minutes")
+    expect run_command("--tune A2 -o nowhere/a.wav") == CommandResult {
+      exit_code: 1,
+      stderr: "anglerfish: \"nowhere/a.wav\": no such file or folder\n",
+    }
   })
 }
 
