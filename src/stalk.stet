@@ -39,7 +39,7 @@ const plucked_seat = 76
 pub fn modes_in(plane: Plane, loads: [Load], count: Size) -> List<Partial> {
   claim result.size == count
   claim every mode, partial in result { identical(partial.pitch, pitch_of(plane, loads, mode)) }
-  claim every mode, partial in result { partial.is_overtone == (mode > 0) }
+  claim has_note_first(result)
 
   bare_rate = resonance.rate_of(weights_in(plane, []), 0)
   weights = weights_in(plane, loads)

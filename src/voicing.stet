@@ -13,7 +13,7 @@
 part promises/voicing, proof_steps/voicing, proof_steps/overtones
 
 import math { tau }
-import ./stalk { Load, Partial, Plane, has_lost_no_weight, modes_in, pitch_of }
+import ./stalk { Load, Partial, Plane, has_lost_no_weight, has_note_first, modes_in, pitch_of }
 
 // The modes that are sounded in each plane. The rest are too faint to hear.
 pub const mode_count = 32
@@ -65,12 +65,11 @@ fn note_then_overtones(loads: [Load]) -> List<Partial> {
   claim are_under(result[2..], result[0])
   claim every partial in result[1..] { is_weaker(partial, result[0]) }
 
-  modes = voice_of(:nod, loads) + voice_of(:sway, loads)
-  overtones = modes.filter(mode => mode.is_overtone)
-  [lower, higher] = modes.filter(mode => not mode.is_overtone).map(half => prolonged_half(half))
-    else panic("each plane has one half of the note")
-
-  [lower, limited_higher_half(lower, higher)] + limited_overtones(lower, overtones)
+  nod = voice_of(:nod, loads)
+  sway = voice_of(:sway, loads)
+  lower = prolonged_half(half_in(nod))
+  higher = limited_higher_half(lower, prolonged_half(half_in(sway)))
+  [lower, higher] + limited_overtones(lower, overtones_in(nod) + overtones_in(sway))
 }
 
 fn by_pitch(partials: [Partial]) -> List<Partial> {
@@ -89,7 +88,7 @@ fn by_pitch(partials: [Partial]) -> List<Partial> {
 // One plane's modes, as they come from her skull.
 fn voice_of(plane: Plane, loads: [Load]) -> Voice {
   claim every mode, partial in result { identical(partial.pitch, pitch_of(plane, loads, mode)) }
-  claim every mode, partial in result { partial.is_overtone == (mode > 0) }
+  claim has_note_first(result)
 
   modes_in(plane, loads, mode_count).map(mode => {
     Partial { ..mode, level: mode.level * skull_gain(mode.pitch) * plane.loudness }
@@ -107,6 +106,18 @@ fn is_audible(lowest: Partial) -> Bool { 0.1 <= lowest.level <= 100.0 }
 
 fn is_tame(partial: Partial) -> Bool {
   1e-9 <= partial.pitch <= 1e9 and partial.level.abs() <= 1e5 and 0.1 <= partial.decay <= 1e9
+}
+
+fn half_in(voice: Voice) -> Partial {
+  claim if has_note_first(voice) { identical(result, voice[0]) }
+
+  voice.first_where(mode => not mode.is_overtone) else panic("each plane has half of the note")
+}
+
+fn overtones_in(voice: Voice) -> List<Partial> {
+  claim if has_note_first(voice) { identical(result, voice[1..]) }
+
+  voice.filter(mode => mode.is_overtone)
 }
 
 // ---- Step 1: time to swing ----

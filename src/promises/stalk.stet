@@ -73,3 +73,7 @@ pub spec fn pitch_of(plane: Plane, loads: [Load], mode: Size) -> F64 {
   bare_rate = resonance.solved_rate(chain_of(plane, []), 0)
   (F64(rate) / F64(bare_rate)).sqrt()
 }
+
+pub spec fn has_note_first(modes: [Partial]) -> Bool {
+  every at, mode in modes { mode.is_overtone == (at > 0) }
+}
