@@ -8,6 +8,7 @@ import ./plot { Cue, Event, Places, Plot, aboard }
 import ./stalk { Load }
 import ./tune { Note, Tune }
 import ./twang { sample_rate }
+import ./voicing
 
 // After the event, she's silent for `pause` samples, and then plays with the guests in `places`.
 pub data Scene { event: Event, pause: Size, places: Places, notes: List<Note> }

@@ -6,8 +6,8 @@ import ./evening { Evening, Scene }
 import ./stalk { Load }
 import ./tune { Note }
 import ./twang { sample_rate }
-import ./wav
 import ./voicing
+import ./wav
 
 // Returns none if the evening is too long for a WAV file.
 pub fn length(dinner: Evening) -> wav.SampleCount? {

@@ -1,7 +1,8 @@
 // The whole way from the stalk's modes to what's heard. The *note* is the lowest mode of each
 // plane, so it has a lower and a higher *half*, and the other modes are its *overtones*.
 //
-// Once her skull has given each mode its level, five steps shape them, in this order:
+// Each mode is heard as one pure tone, a *partial*. Once her skull has given each its level, five
+// steps shape them, in this order:
 // 1. The note is given time to swing.
 // 2. Its higher half is limited, to be weaker than its lower.
 // 3. Its overtones are limited, to be weaker and briefer than that too.
@@ -10,7 +11,7 @@
 //
 // `partials` takes the first three, and the guest list and a seed's choice of seats go by that.
 // `sines` takes the last two, which only the recording sees.
-part promises/voicing, proof_steps/voicing, proof_steps/overtones
+part promises/voicing, proof_steps/voicing, proof_steps/voicing_overtones
 
 import math { tau }
 import ./stalk { Load, Partial, Plane, has_lost_no_weight, has_note_first, modes_in, pitch_of }
@@ -45,20 +46,19 @@ pub fn partials(loads: [Load]) -> List<Partial> {
   }
 
   unsorted = note_then_overtones(loads)
-  proof the_nod_is_lowest(loads)
-  prove every partial in unsorted { unsorted[0].pitch <= partial.pitch }
-  prove every partial in unsorted { partial.level.abs() <= unsorted[0].level }
+  proof the_first_is_lowest_and_loudest(loads, unsorted)
   by_pitch(unsorted)
 }
 
 // A partial as it's played. Its speed is in radians a second.
 pub data Sine { speed: F64, level: F64, decay: F64 }
 
-// Returns what's played of the partials, when the bare stalk would ring at `hertz`.
+// Steps 4 and 5. Returns what's played of the partials, if the bare stalk would ring at `hertz`.
 pub fn sines(partials: [Partial], hertz: F64) -> List<Sine> {
   focused(partials).filter_map(partial => sine_in_range(partial, hertz))
 }
 
+// Steps 1 to 3.
 fn note_then_overtones(loads: [Load]) -> List<Partial> {
   claim identical(result.map(partial => partial.pitch), sounded_pitches(loads))
   claim is_audible(result[0]) and is_tame(result[0]) and 0.0 < result[1].level <= result[0].level
@@ -129,8 +129,7 @@ const most_decay_per_swing = 14.0 / 11.0
 const slowest_thud_decay = 8.0
 
 // A heap of jelly would soak up a deep note before it had swung, and leave it a pitch that rose as
-// hard guests freed it. So the note lasts for a few swings, or if it's very deep, as long as a
-// thud.
+// hard guests freed it. So the note lasts for a few swings, or as long as a thud can.
 fn prolonged_half(half: Partial) -> Partial {
   fastest = max(most_decay_per_swing * a2_hertz * half.pitch, slowest_thud_decay)
   Partial { ..half, decay: min(half.decay, fastest) }

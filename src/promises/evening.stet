@@ -1,8 +1,6 @@
 // What holds between the scenes of an evening, and between two evenings.
 part of evening
 
-import ../voicing
-
 // The stalk changes by just the guest whom the event names, so nobody comes or goes unannounced.
 pub proof fn only_the_named_guest_moves(dinner: Evening, at: Size) {
   require 1 <= at < dinner.scene_count()

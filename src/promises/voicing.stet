@@ -85,6 +85,12 @@ spec fn level_from(base: F64, partials: [Partial]) -> F64 {
     + if base <= last.pitch <= 1.16 * base { last.level.abs() } else { 0.0 }
 }
 
+spec fn level_near(overtone: Partial, partials: [Partial]) -> F64 {
+  last = partials.last() else return 0.0
+  level_near(overtone, partials[..partials.size - 1])
+    + if is_one_tone(overtone, last) { last.level.abs() } else { 0.0 }
+}
+
 spec fn rings(partial: Partial) -> Bool {
   partial.pitch > 0.0 and partial.level > 0.0 and partial.decay > 0.0
 }

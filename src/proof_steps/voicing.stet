@@ -1,6 +1,17 @@
 // The steps from the stalk's modes to the sorted partials.
 part of voicing
 
+proof fn the_first_is_lowest_and_loudest(loads: [Load], unsorted: [Partial]) {
+  require identical(unsorted.map(partial => partial.pitch), sounded_pitches(loads))
+  require is_audible(unsorted[0]),
+    every partial in unsorted[1..] { is_weaker(partial, unsorted[0]) }
+
+  claim every partial in unsorted { unsorted[0].pitch <= partial.pitch }
+  claim every partial in unsorted { partial.level.abs() <= unsorted[0].level }
+
+  the_nod_is_lowest(loads)
+}
+
 // The nod carries at least as much of each guest as the sway does.
 proof fn the_nod_is_lowest(loads: [Load]) {
   claim every pitch in sounded_pitches(loads) { pitch_of(:nod, loads, 0) <= pitch }

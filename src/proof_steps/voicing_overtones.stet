@@ -2,12 +2,6 @@
 // partials from some base pitch up to 1.16 times that.
 part of voicing
 
-spec fn level_near(overtone: Partial, partials: [Partial]) -> F64 {
-  last = partials.last() else return 0.0
-  level_near(overtone, partials[..partials.size - 1])
-    + if is_one_tone(overtone, last) { last.level.abs() } else { 0.0 }
-}
-
 spec fn share_of(together: F64, limit: F64) -> F64 {
   opaque
   if together > limit { limit / together } else { 1.0 }
