@@ -146,8 +146,8 @@ These hold for every input on which the program doesn't stop with a panic.
   made from just those tones, and its note's pitch and length.
 - **The lowest tone is the strongest.** Each higher one is at most about 4/5 as strong, both at the
   start and over its whole ring, though the note's other tone may outlast it. An overtone starts at
-  no more than 3/4 of its level, even with those up to 2.5 semitones above, and fades at least 4/3 as
-  fast. One can still be the strongest for a moment, in the dip of a beat.
+  no more than 3/4 of the lowest tone's level, even together with those up to 2.5 semitones above it,
+  and fades at least 4/3 as fast. One can still be the strongest for a moment, in the dip of a beat.
 - **Letting the lowest tone take over changes no pitch.** That tone gets no quieter or briefer, and
   no other gets louder or longer.
 - **The opening returns exactly.** The recording begins with a short pause and the whole tune. That
@@ -158,10 +158,11 @@ These hold for every input on which the program doesn't stop with a panic.
 - **The file holds the evening:** a header whose sizes are true, and then each pause and twang in
   order. The sound depends only on the tune, the tempos, the pauses, the comings, goings and moves,
   and the guests' weights, softnesses and seats.
-- **Each guest arrives once and leaves once,** in the order described above, and only one comes,
-  goes or moves at a time.
-- **Each arrival and move gets a pause and the whole tune,** and a guest creeps as the table says.
-  Unless the script chose it, the pause is 0.55 to 1.6 s for an arrival and 0.5 s for a move.
+- **Each guest arrives once and leaves once,** and only one comes, goes or moves at a time. Those
+  still aboard at the end leave earliest first. Without a script, nobody leaves until all have come.
+- **Each arrival and move gets a pause and the whole tune,** and a guest who creeps takes the steps
+  given above while nobody else stirs. Unless the script chose it, the pause is 0.55 to 1.6 s for an
+  arrival and 0.5 s for a move.
 - **A tempo changes only lengths,** and not the pauses, the notes, the seats or the note that she
   tries after a departure. Each note with its rests lasts its beats, and the last a second more. How
   much of that is ring and how much is silence is only tested.
@@ -181,9 +182,9 @@ guests or make the sound.
 - **The note is stronger than its overtones,** except in the brief dips of its beat. That's measured
   over the first three seconds, with the note at 220 Hz, for drawn guests and piles of them.
 - **The tones are the right ones, and a twang is their sum.** They're compared with a textbook
-  formula, a chain that's moved by Newton's law, and a plain sum of sines. So it isn't proved that a
-  twang can be heard, that the note's two tones are within 2.5 semitones, or that the tones which are
-  turned down aren't silenced.
+  formula, a chain that's moved by Newton's law, and a plain sum of sines. No proof covers turning
+  tones into samples, so none says that a twang can be heard. It's also only tested that the note's two
+  tones are within 2.5 semitones, and that a tone which is turned down isn't silenced.
 - **The bare stalk is in tune,** and the sour note, the gong and the thud measure as such in the file.
   A guest's weight, softness and seat do change the sound, and the same command makes the same file.
 - **The tune, the guests and the script are read as written,** including which guest a name means
